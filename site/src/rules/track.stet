@@ -22,6 +22,14 @@ pub fn slide(start: Motion, bumpers: [Bumper]) -> Track {
   }
 }
 
+// Adds `push` to the parcel's velocity at `time`, and works out its path afresh from there.
+pub fn Track.knock(edit self, time: F64, push: Vector, bumpers: [Bumper]) {
+  before = @at(time)
+  rest = slide(Motion { ..before, velocity: before.velocity + push }, bumpers)
+  @turns = @turns.filter(turn => turn.time <= time) + [rest.start] + rest.turns
+  @end_time = rest.end_time
+}
+
 pub fn Track.covers(self, time: F64) -> Bool { @start.time <= time <= @end_time }
 
 pub fn Track.at(self, time: F64) -> Motion {
