@@ -7,7 +7,7 @@ pub type Allowance = Int where it > 0
 pub data Tolerance { position: Allowance, velocity: Allowance, time: Allowance }
 
 // How far apart the two exits are in one respect, and how far apart they may be.
-pub data Gap { size: Int, allowed: Allowance }
+pub data Gap { size: Size, allowed: Allowance }
 
 pub fn Gap.is_within(self) -> Bool { @size <= @allowed }
 

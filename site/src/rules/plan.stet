@@ -1,0 +1,68 @@
+// The six numbers that the player chooses.
+import ./chute { Crossing }
+import ./vector { Vector }
+
+// Angles are in tenths of a degree clockwise, speeds in centimeters a second, and the place in
+// centimeters.
+pub type Aim = Int where -400 <= it <= 400
+pub type Speed = Int where 60 <= it <= 600
+pub type ExitTick = Int where -200 <= it <= 300
+pub type ExitPlace = Int where -90 <= it <= 90
+pub type ExitAngle = Int where -700 <= it <= 700
+
+pub data Plan {
+  aim: Aim,
+  speed: Speed,
+  exit_tick: ExitTick,
+  exit_place: ExitPlace,
+  exit_angle: ExitAngle,
+  exit_speed: Speed,
+}
+
+pub table Dial | low: Int | high: Int {
+  aim          | -400     | 400
+  speed        | 60       | 600
+  exit_tick    | -200     | 300
+  exit_place   | -90      | 90
+  exit_angle   | -700     | 700
+  exit_speed   | 60       | 600
+}
+
+pub fn Plan.get(self, dial: Dial) -> Int {
+  match dial {
+    :aim => @aim
+    :speed => @speed
+    :exit_tick => @exit_tick
+    :exit_place => @exit_place
+    :exit_angle => @exit_angle
+    :exit_speed => @exit_speed
+  }
+}
+
+// This plan with one dial turned to `value`, or as near to it as the dial goes.
+pub fn Plan.turned(self, dial: Dial, value: Int) -> Plan {
+  claim result.get(dial) == value.clamp(dial.low, dial.high)
+  claim every other: Dial { other == dial or result.get(other) == @get(other) }
+
+  setting = value.clamp(dial.low, dial.high)
+  match dial {
+    :aim => Plan { ..self, aim: setting }
+    :speed => Plan { ..self, speed: setting }
+    :exit_tick => Plan { ..self, exit_tick: setting }
+    :exit_place => Plan { ..self, exit_place: setting }
+    :exit_angle => Plan { ..self, exit_angle: setting }
+    :exit_speed => Plan { ..self, exit_speed: setting }
+  }
+}
+
+pub fn Plan.nudged(self, dial: Dial, steps: Int) -> Plan { @turned(dial, @get(dial) + steps) }
+
+pub fn Plan.proposed_exit(self) -> Crossing {
+  velocity = Vector(F64(@exit_speed), 0.0).turned(F64(@exit_angle) / 10.0)
+  Crossing {
+    tick: @exit_tick,
+    place: @exit_place * 10,
+    forward: chute.millimeters(velocity.x),
+    sideways: chute.millimeters(velocity.y),
+  }
+}

@@ -1,0 +1,40 @@
+import ./sample { corridor, perfect }
+import ./vector { Vector }
+
+fn outcome_of(plan: Plan) -> Outcome { Trial(corridor, plan).outcome }
+
+test "a loop that was worked out on paper closes exactly" {
+  :delivered(exit, gaps) = outcome_of(perfect) else panic("it missed")
+  expect exit == Crossing { tick: 0, place: 0, forward: 4200, sideways: 0 }
+  expect gaps.percent() == 0
+}
+
+test "an older self that's too fast gets the parcel there too soon" {
+  // Between them they cover 840 cm, which takes 1.95 s at 430 cm/s and 1.94 s at 433.
+  expect outcome_of(Plan { ..perfect, exit_speed: 430 }).is_closed()
+  :delivered(exit, gaps) = outcome_of(Plan { ..perfect, exit_speed: 433 }) else panic("it missed")
+  expect exit.tick == -6 and gaps.percent() == 120 and not gaps.agree()
+}
+
+test "a parcel that leaves the floor beside the mouth has missed" {
+  // At 10 degrees it drifts 95.2 cm in 540, and at 9.4 degrees it drifts 89.4.
+  expect outcome_of(Plan { ..perfect, aim: 100, speed: 600 }) == :missed(6)
+  expect outcome_of(Plan { ..perfect, aim: 94, speed: 600 }) is :delivered(_, _)
+}
+
+test "a parcel that's still on its way at closing time has missed" {
+  expect outcome_of(Plan { ..perfect, speed: 100, exit_speed: 60 }) == :missed(40)
+}
+
+test "a jam is never a delivery, though the parcel was heading for the chute" {
+  room = Room { ..corridor, counter: Vector(50.0, 270.0) }
+  expect Trial(room, Plan { ..perfect, speed: 420 }).outcome == :jammed
+}
+
+test "any delivery beats any miss, and any miss beats a jam" {
+  wild = outcome_of(Plan { ..perfect, exit_speed: 600 })
+  ranked: List<Outcome> = [outcome_of(perfect), wild, :missed(1), :missed(2), :jammed]
+  for i, first in ranked {
+    for j, second in ranked { expect has_less_mismatch(first, second) == (i < j) }
+  }
+}
