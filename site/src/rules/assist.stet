@@ -1,0 +1,95 @@
+// The clerk behind the assist button, who guesses freely but gives every guess a trial run.
+import ./chute
+import ./newton
+import ./plan { Dial, Plan }
+import ./room { Room }
+import ./trial { Outcome, Trial, has_less_mismatch }
+
+const nudge_sizes = [1, 2, 3, 5, 8, 12, 18, 27, 40, 60, 90, 135, 200]
+const shares = [1.0, 0.7, 0.5, 0.3, 0.15, 0.05]
+
+// An adjusted plan, and how its trial run came out.
+pub data Offer { plan: Plan, outcome: Outcome }
+
+pub spec fn is_improvement(offer: Offer, room: Room, plan: Plan) -> Bool {
+  offer.outcome == Trial(room, offer.plan).outcome
+    and has_less_mismatch(offer.outcome, Trial(room, plan).outcome)
+}
+
+// The clerk prefers the advice that's easiest to follow: one dial if that helps a lot, and
+// otherwise several. Only as a last resort does it steer toward a loop that it already knows.
+pub fn suggest(room: Room, plan: Plan, known_loop: Plan) -> Offer? {
+  claim if result is some(offer) { is_improvement(offer, room, plan) }
+
+  // It never gives up while the loop that it knows would be better.
+  claim if has_less_mismatch(Trial(room, known_loop).outcome, Trial(room, plan).outcome) {
+    result is not none
+  }
+
+  current = Trial(room, plan).outcome
+  for guesses in [single_turns(plan), joint_turns(room, plan)] {
+    if best_of(room, guesses, current) is some(offer) and helps_a_lot(offer.outcome, current) {
+      return offer
+    }
+  }
+
+  for share in reverse shares {
+    guess = turned_by(plan, turns_between(plan, known_loop), share)
+    if try_out(room, guess, current) is some(offer) and helps_a_lot(offer.outcome, current) {
+      return offer
+    }
+  }
+
+  try_out(room, known_loop, current)
+}
+
+fn try_out(room: Room, guess: Plan, to_beat: Outcome) -> Offer? {
+  outcome = Trial(room, guess).outcome
+  if has_less_mismatch(outcome, to_beat) { Offer { plan: guess, outcome } } else { none }
+}
+
+fn best_of(room: Room, guesses: [Plan], current: Outcome) -> Offer? {
+  claim if result is some(offer) {
+    offer.outcome == Trial(room, offer.plan).outcome and has_less_mismatch(offer.outcome, current)
+  }
+
+  var best: Offer? = none
+  for guess in guesses {
+    offer = try_out(room, guess, current) else continue
+    if has_less_mismatch(offer.outcome, best?.outcome else current) { best = offer }
+  }
+
+  best
+}
+
+// Whether an improvement takes at least a fifth off the mismatch.
+table helps_a_lot(after: Outcome, before: Outcome) -> Bool {
+  :delivered(_, a) | :delivered(_, b) => 5 * a.percent() <= 4 * b.percent() or a.agree()
+  :missed(a)       | :missed(b)       => 5 * a <= 4 * b
+  _                | _                => true
+}
+
+fn single_turns(plan: Plan) -> List<Plan> {
+  nudge_sizes.flat_map(size => Dial.all.flat_map(dial => [
+    plan.nudged(dial, size),
+    plan.nudged(dial, -size),
+  ]))
+}
+
+fn joint_turns(room: Room, plan: Plan) -> List<Plan> {
+  turns = newton.estimate_turns(room, plan) else return []
+  shares.map(share => turned_by(plan, turns, share))
+}
+
+fn turns_between(from: Plan, to: Plan) -> List<F64> {
+  Dial.all.map(dial => F64(to.get(dial) - from.get(dial)))
+}
+
+fn turned_by(plan: Plan, turns: [F64], share: F64) -> Plan {
+  var turned = plan
+  for i, dial in Dial.all {
+    turned = turned.nudged(dial, chute.nearest(turns[i] * share))
+  }
+
+  turned
+}
