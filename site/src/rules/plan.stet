@@ -19,6 +19,17 @@ pub data Plan {
   exit_speed: Speed,
 }
 
+pub fn Plan.new(
+  aim: Aim,
+  speed: Speed,
+  exit_tick: ExitTick,
+  exit_place: ExitPlace,
+  exit_angle: ExitAngle,
+  exit_speed: Speed,
+) -> Plan {
+  Plan { aim, speed, exit_tick, exit_place, exit_angle, exit_speed }
+}
+
 pub table Dial | low: Int | high: Int {
   aim          | -400     | 400
   speed        | 60       | 600

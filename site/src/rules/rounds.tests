@@ -1,0 +1,32 @@
+import ./assist
+import ./track
+import ./trial { Trial }
+
+test "each round begins open, and has a loop that closes with room to spare" {
+  puzzle = each(Round.all).puzzle
+  expect not Trial(puzzle.room, puzzle.first_plan).outcome.is_closed()
+  expect Trial(puzzle.room, puzzle.known_loop).outcome is :delivered(_, gaps)
+    and gaps.percent() <= 25
+}
+
+// A slower throw follows the same path, so it's enough to try the fastest.
+test "no throw reaches the chute without a knock from its older self" {
+  puzzle = each(Round.all).puzzle
+  for aim in -400..=400 {
+    throw = puzzle.room.throw(Plan { ..puzzle.first_plan, aim, speed: 600 })
+    end = track.slide(throw, puzzle.room.bumpers).end()
+    expect puzzle.room.inlet.distance_to(end.position) > 0.1
+  }
+}
+
+test "taking the clerk's advice closes the loop from anywhere" (round: Round, start: Plan) {
+  set_time_limit(2m)
+  room = round.puzzle.room
+  var plan = start
+  for _ in 0..40 {
+    if Trial(room, plan).outcome.is_closed() { break }
+    plan = assist.suggest(room, plan, round.puzzle.known_loop)?.plan else panic("it gave up")
+  }
+
+  expect Trial(room, plan).outcome.is_closed()
+}
