@@ -1,0 +1,22 @@
+// The title, and the tabs for the rounds.
+import widgets/tabs
+import ../game
+import ../rules/rounds { Round }
+
+pub view Masthead() {
+  <header>
+    <h1>"Mailed to " <em>"Yesterday"</em></h1>
+    <tabs.Tabs
+      id="rounds"
+      aria-label="Rounds"
+      items={Round.all}
+      selected={game.round}
+      on.select={game.open(value)}
+    >
+      view label(round) {
+        <span class="sr-only">"Round "</span>
+        "{round.number()}"
+      }
+    </tabs.Tabs>
+  </header>
+}
