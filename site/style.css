@@ -27,7 +27,7 @@ body {
 main {
   /* The floor is as wide as it can be while the whole room still fits the window's height. */
   --room-width: max(36rem, (100dvh - 14.5rem) * 1040 / 680);
-  --form-width: 23rem;
+  --form-width: 25.5rem;
 
   display: grid;
   gap: 0.75rem;
@@ -49,6 +49,21 @@ main {
 .room hgroup { display: flex; align-items: center; gap: 0.25rem 1rem; min-height: 2.75rem; }
 .room h2 { flex: none; margin: 0; font: 700 1.35rem var(--font-heading); color: var(--brass); }
 .room hgroup p { margin: 0; font-size: 0.95rem; line-height: 1.35; color: var(--moonlight); }
+
+/* Paper with the striped edge of an airmail envelope. */
+.airmail {
+  border: 6px solid transparent;
+  border-radius: 6px;
+  background:
+    linear-gradient(var(--paper), var(--paper)) padding-box,
+    repeating-linear-gradient(
+      -45deg,
+      var(--younger) 0 12px, var(--paper) 12px 20px, var(--older) 20px 32px, var(--paper) 32px 40px
+    ) border-box;
+  box-shadow: 0 10px 30px #0007;
+}
+
+.docket { display: grid; gap: 0.7rem; padding: 0.75rem 0.85rem; }
 
 @media (max-width: 56rem) {
   main { padding-inline: 0.5rem; }

@@ -1,6 +1,7 @@
 // A puzzle in which a parcel is knocked into a time chute by its own older self.
 import widgets/tabs
 import ./game
+import ./views/dials { Dials }
 import ./views/masthead { Masthead }
 import ./views/stage { Stage }
 
@@ -15,6 +16,9 @@ view Page() {
         </hgroup>
         <Stage/>
       </section>
+      <aside class="airmail docket" aria-label="Your plan">
+        <Dials/>
+      </aside>
     </tabs.Panel>
   </main>
 }

@@ -1,4 +1,5 @@
 // The round that's being played, and the player's plan for it.
+import ./rules/plan { Dial }
 import ./rules/rounds { Round }
 import ./rules/trial { Trial }
 
@@ -12,3 +13,6 @@ pub fn open(round: Round) {
   @round = round
   @plan = round.puzzle.first_plan
 }
+
+pub fn turn(dial: Dial, value: Int) { @plan = @plan.turned(dial, value) }
+pub fn nudge(dial: Dial, steps: Int) { @plan = @plan.nudged(dial, steps) }

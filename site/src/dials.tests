@@ -1,0 +1,26 @@
+import test_tabs { css, open_tab }
+
+with test_tabs
+
+test "each slider sets its own number, and shows it in its own unit" {
+  tab = open_tab("/")
+  tab.type("Throw angle", "-125")
+  tab.type("Throw speed", "200")
+  tab.type("Exit time", "-5")
+  tab.type("Exit position", "-60")
+  tab.type("Exit angle", "3")
+  tab.type("Exit speed", "555")
+  expect tab.texts(css(".setting"))
+    == ["−12.5°", "200 cm/s", "−0.05 s", "−60 cm", "0.3°", "555 cm/s"]
+  expect tab.attribute(css(".parcel.older"), "transform") == some("translate(0 300) scale(1)")
+}
+
+test "the buttons beside a slider move it a step, and stop at its end" {
+  tab = open_tab("/")
+  tab.click("Exit time down")
+  expect tab.value("Exit time") == "49"
+  tab.type("Exit position", "89")
+  tab.click("Exit position up")
+  tab.click("Exit position up")
+  expect tab.texts(css(".exit_place .setting")) == ["90 cm"]
+}

@@ -1,0 +1,31 @@
+// Tries a dial across its whole range, so that its slider can show where it's worth looking.
+import ./plan { Dial, Plan }
+import ./room { Room }
+import ./trial { Trial }
+
+const samples = 180
+
+pub type Prospect = nothing | collides | goes_in
+
+// A run of a dial's values, from `from` to `to` inclusive.
+pub data Stretch { prospect: Prospect, from: Int, to: Int }
+
+pub fn survey(room: Room, plan: Plan, dial: Dial) -> List<Stretch> {
+  var stretches = List<Stretch>()
+  for sample in 0..=samples {
+    value = dial.low + (dial.high - dial.low) * sample / samples
+    prospect = prospect_of(Trial(room, plan.turned(dial, value)))
+    if stretches.last()?.prospect == some(prospect) {
+      stretches[stretches.size - 1].to = value
+    } else {
+      stretches.push(Stretch { prospect, from: value, to: value })
+    }
+  }
+
+  stretches.filter(stretch => stretch.prospect != :nothing)
+}
+
+fn prospect_of(run: Trial) -> Prospect {
+  if run.outcome is :delivered(_, _) { return :goes_in }
+  if run.meeting.bumps.is_empty() { :nothing } else { :collides }
+}
