@@ -2,6 +2,7 @@
 import widgets/tabs
 import ./game
 import ./views/dials { Dials }
+import ./views/gauges { Gauges }
 import ./views/masthead { Masthead }
 import ./views/stage { Stage }
 
@@ -18,6 +19,7 @@ view Page() {
       </section>
       <aside class="airmail docket" aria-label="Your plan">
         <Dials/>
+        <Gauges/>
       </aside>
     </tabs.Panel>
   </main>

@@ -27,8 +27,8 @@ button:hover { background: #0001; }
 input { position: relative; width: 100%; height: 1.75rem; min-height: 0; margin: 0; appearance: none; background: none; cursor: pointer; }
 input::-webkit-slider-runnable-track { height: 20px; background: none; }
 input::-moz-range-track { background: none; }
-input::-webkit-slider-thumb { appearance: none; box-sizing: border-box; width: 10px; height: 20px; margin: 0; border: 2.5px solid var(--tint); border-radius: 4px; background: #fff4; }
-input::-moz-range-thumb { box-sizing: border-box; width: 10px; height: 20px; border: 2.5px solid var(--tint); border-radius: 4px; background: #fff4; }
+input::-webkit-slider-thumb { appearance: none; box-sizing: border-box; width: 10px; height: 20px; margin: 0; border: 2.5px solid var(--tint); border-radius: 4px; background: #fff4; box-shadow: none; }
+input::-moz-range-thumb { box-sizing: border-box; width: 10px; height: 20px; border: 2.5px solid var(--tint); border-radius: 4px; background: #fff4; box-shadow: none; }
 
 .key { display: flex; justify-content: center; gap: 1rem; margin: -0.4rem 0 0; font-size: 0.75rem; color: var(--muted-foreground); }
 .key span::before { content: ""; display: inline-block; width: 1rem; height: 8px; margin-right: 0.35rem; border-radius: 4px; background: var(--prospect); }

@@ -1,10 +1,17 @@
 // How the page writes its numbers.
-import ../rules/chute
+import ../rules/chute { Crossing }
 import ../rules/plan { Dial }
 
 pub fn seconds(ticks: Int) -> Text { "{decimal(chute.seconds(ticks), 2)} s" }
 pub fn centimeters(millimeters: Int) -> Text { "{decimal(F64(millimeters) / 10.0, 1)} cm" }
 pub fn degrees(angle: F64) -> Text { "{decimal(angle, 1)}°" }
+
+pub fn speed(millimeters: Int) -> Text { "{centimeters(millimeters)}/s" }
+
+pub fn velocity(crossing: Crossing) -> Text {
+  (forward, sideways) = (F64(crossing.forward) / 10.0, F64(crossing.sideways) / 10.0)
+  "{decimal(forward.hypot(sideways), 0)} cm/s {degrees(sideways.atan2(forward).to_degrees())}"
+}
 
 pub table dial_name(dial: Dial) -> Str {
   :aim        => "Throw angle"

@@ -1,0 +1,63 @@
+import test_tabs { BrowserTab, css, open_tab }
+
+with test_tabs
+
+// In Express Lane, this throws straight up from (470, 470) at 150 cm/s, and lets the older self out
+// straight across from (0, 320). At 410 cm/s it hits squarely, a second after the throw. The parcel
+// leaves at (410, -150), which is 437 cm/s at -20.1 degrees, and takes 1.05 s over the last 430 cm.
+// By then it has climbed 157.3 cm, and is 7.3 above the middle of the mouth.
+fn plan_square_hit() -> BrowserTab {
+  tab = open_tab("/")
+  tab.click("Round 2")
+  tab.type("Throw angle", "50")
+  tab.type("Throw speed", "150")
+  tab.type("Exit time", "0")
+  tab.type("Exit position", "-50")
+  tab.type("Exit angle", "0")
+  tab.type("Exit speed", "410")
+  tab
+}
+
+test "the gauges show what was proposed, what's delivered, the gap and the tolerance" {
+  tab = plan_square_hit()
+  expect tab.texts(css(".time p")) == ["0.00 s", "0.05 s", "0.05 s off", "0.20 s allowed"]
+  expect tab.texts(css(".position p")) == ["−50.0 cm", "−7.3 cm", "42.7 cm off", "35.0 cm allowed"]
+  expect tab.texts(css(".velocity p"))
+    == ["410 cm/s 0.0°", "437 cm/s −20.1°", "150.0 cm/s off", "80.0 cm/s allowed"]
+  expect tab.texts(css(".within h3")) == ["Time"]
+  expect tab.texts(css(".mismatch")) == ["188%"]
+  expect tab.texts(css(".summary")) == ["It goes in, but comes out differently."]
+}
+
+test "a marker is inside its target only if the gap is allowed" {
+  tab = plan_square_hit()
+  expect tab.attribute(css(".time .marker"), "transform") == some("translate(3.3 0)")
+  expect tab.attribute(css(".position .marker"), "transform") == some("translate(15.6 0)")
+  expect tab.attribute(css(".velocity .marker"), "transform") == some("translate(0 -19)")
+}
+
+test "the floor shows the same collision" {
+  tab = plan_square_hit()
+  expect tab.attribute(css(".course.younger"), "d") == some("M470 470 L470 320 L900 162.7")
+  expect tab.attribute(css(".bump .older"), "transform") == some("translate(410 320)")
+  expect tab.attribute(css(".due"), "transform") == some("translate(490 120)")
+}
+
+test "a parcel that never goes in has nothing to compare" {
+  tab = plan_square_hit()
+  tab.type("Throw speed", "470")
+  tab.type("Exit time", "150")
+  expect tab.texts(css(".summary")) == ["They’re never on the floor together."]
+  expect tab.texts(css(".time p")) == ["1.50 s", "no entry", "—", "0.20 s allowed"]
+  expect tab.count(css(".within")) == 0 and tab.count(css(".marker")) == 0
+
+  // It drops off at (470, 0), and the mouth begins at (900, 80).
+  expect tab.texts(css(".mismatch")) == ["438 cm wide"]
+}
+
+test "the first round's hint is true" {
+  tab = open_tab("/")
+  tab.type("Exit time", "-28")
+  expect tab.texts(css(".summary")) == ["Entry and exit agree. Mail it!"]
+  expect tab.texts(css(".within h3")) == ["Time", "Position", "Velocity"]
+}

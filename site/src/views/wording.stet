@@ -1,0 +1,21 @@
+// How the page describes a trial.
+import ../rules/trial { Outcome, Trial }
+
+pub fn summary(run: Trial) -> Text {
+  match run.outcome {
+    :delivered(_, gaps) if gaps.agree() => "Entry and exit agree. Mail it!"
+    :delivered(_, _) => "It goes in, but comes out differently."
+    :missed(_) if not run.meeting.bumps.is_empty() => "They collide, but it misses the chute."
+    :missed(_) => match run.meeting.closest_pass() {
+      some(pass) => "They pass {pass.clearance().ceil().to_fixed(0)} cm apart."
+      none => "They’re never on the floor together."
+    }
+    :jammed => "One lands on top of the other."
+  }
+}
+
+pub table mismatch(outcome: Outcome) -> Text {
+  :delivered(_, gaps)  => "{gaps.percent()}%"
+  :missed(centimeters) => "{centimeters} cm wide"
+  :jammed              => "jammed"
+}
