@@ -1,10 +1,12 @@
 // A puzzle in which a parcel is knocked into a time chute by its own older self.
 import widgets/tabs
+import widgets/tooltips
 import ./game
 import ./views/dials { Dials }
 import ./views/gauges { Gauges }
 import ./views/masthead { Masthead }
 import ./views/stage { Stage }
+import ./views/toolbar { Toolbar }
 
 view Page() {
   <main class="light">
@@ -20,7 +22,9 @@ view Page() {
       <aside class="airmail docket" aria-label="Your plan">
         <Dials/>
         <Gauges/>
+        <Toolbar/>
       </aside>
     </tabs.Panel>
+    <tooltips.Tooltips/>
   </main>
 }

@@ -1,4 +1,4 @@
-import test_tabs { css, open_tab }
+import test_tabs { css, open_tab, wait }
 
 with test_tabs
 
@@ -23,4 +23,37 @@ test "the buttons beside a slider move it a step, and stop at its end" {
   tab.click("Exit position up")
   tab.click("Exit position up")
   expect tab.texts(css(".exit_place .setting")) == ["90 cm"]
+}
+
+test "a button that's held down repeats until it's let go, and is undone in one step" {
+  tab = open_tab("/")
+  tab.hover("Exit time down")
+  tab.pointer_down()
+  wait(820ms)
+  tab.pointer_up()
+  wait(1s)
+  expect tab.value("Exit time") == "40"
+  tab.click("Undo")
+  expect tab.value("Exit time") == "50" and tab.is_disabled("Undo")
+}
+
+test "each change can be undone and redone, and so can starting over" {
+  tab = open_tab("/")
+  tab.type("Throw speed", "200")
+  tab.click("Throw speed up")
+  tab.click("Start over")
+  expect tab.value("Throw speed") == "404"
+  tab.click("Undo")
+  expect tab.value("Throw speed") == "201"
+  tab.click("Undo")
+  expect tab.value("Throw speed") == "200"
+  tab.click("Redo")
+  expect tab.value("Throw speed") == "201"
+}
+
+test "Undo doesn't bring one round's plan into another" {
+  tab = open_tab("/")
+  tab.click("Throw speed up")
+  tab.click("Round 2")
+  expect tab.is_disabled("Undo")
 }

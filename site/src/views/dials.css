@@ -33,6 +33,14 @@ input::-moz-range-thumb { box-sizing: border-box; width: 10px; height: 20px; bor
 .key { display: flex; justify-content: center; gap: 1rem; margin: -0.4rem 0 0; font-size: 0.75rem; color: var(--muted-foreground); }
 .key span::before { content: ""; display: inline-block; width: 1rem; height: 8px; margin-right: 0.35rem; border-radius: 4px; background: var(--prospect); }
 
+/* Where there's height to spare, each slider gets a line of its own, and so a finer touch. */
+@media (min-width: 56rem) and (min-height: 49rem) {
+  .slider { grid-template-columns: auto minmax(0, 1fr) auto; }
+  label { grid-area: 1 / 1 / 2 / 4; }
+  .setting { grid-area: 1 / 1 / 2 / 4; justify-self: end; }
+  label, .setting { margin-bottom: -0.35rem; }
+}
+
 @media (pointer: coarse) {
   button { width: 2rem; height: 2.4rem; }
   input { height: 2.4rem; }

@@ -32,9 +32,7 @@ view Slider(dial: Dial) {
 
   <div class="slider {dial.name}">
     <label for="dial-{dial.name}">{@name}</label>
-    <button class="plain" aria-label="{@name} down" on.click={game.nudge(dial, -1)}>
-      <Icon name={icons.minus}/>
-    </button>
+    <Stepper dial={dial} step={-1} aria-label="{@name} down"/>
     <div class="groove">
       <Prospects dial={dial}/>
       <input
@@ -44,14 +42,56 @@ view Slider(dial: Dial) {
         max={dial.high}
         value={@setting}
         aria-valuetext={units.setting(dial, @setting)}
-        on.input={game.turn(dial, value)}
+        on.input={game.adjust(game.plan.turned(dial, value))}
+        on.change={game.end_gesture()}
       />
     </div>
-    <button class="plain" aria-label="{@name} up" on.click={game.nudge(dial, 1)}>
-      <Icon name={icons.plus}/>
-    </button>
+    <Stepper dial={dial} step={1} aria-label="{@name} up"/>
     <span class="setting">{units.setting(dial, @setting)}</span>
   </div>
+}
+
+// Moves a dial by one step, and goes on moving it while it's held down.
+view Stepper(dial: Dial, step: Int, ...button) {
+  var is_held = false
+  var has_repeated = false
+
+  task repeat {
+    run while @is_held
+
+    await sleep(350ms)
+    @has_repeated = true
+    loop {
+      game.adjust(game.plan.nudged(dial, step))
+      await sleep(50ms)
+    }
+  }
+
+  // The click that ends a long press isn't another step, but one from the keyboard always is.
+  fn click(event: PointerEvent) {
+    if event.click_count == 0 or not @has_repeated { game.adjust(game.plan.nudged(dial, step)) }
+    game.end_gesture()
+  }
+
+  fn let_go() {
+    if @is_held { game.end_gesture() }
+    @is_held = false
+  }
+
+  <button
+    ...
+    class="plain"
+    on.pointerdown={
+      @is_held = event.button == 0
+      @has_repeated = false
+    }
+    on.pointerup={let_go()}
+    on.pointerleave={let_go()}
+    on.pointercancel={let_go()}
+    on.click={click(event)}
+  >
+    <Icon name={if step < 0 { icons.minus } else { icons.plus }}/>
+  </button>
 }
 
 // Colors a slider's groove by what would happen if it alone were moved there.

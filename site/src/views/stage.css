@@ -1,1 +1,1 @@
-.stage { display: block; width: 100%; user-select: none; }
+.stage { display: block; width: 100%; user-select: none; touch-action: none; }

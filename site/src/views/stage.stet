@@ -1,8 +1,9 @@
 // The picture of the room.
+import ../drag
 import ../game
 import ../rules/floor
 import ./forecast { Forecast }
-import ./parcel { Parcel }
+import ./handles { Handles }
 import ./scenery { Bumpers, Chute, Floor }
 
 // The picture goes this far past each edge of the floor, to make room for the chute.
@@ -10,18 +11,22 @@ const margin = 70.0
 const width = floor.width + 2.0 * margin
 const height = floor.height + 2.0 * margin
 
+// With a handler for the press, the picture goes on hearing a pointer that's dragged off its edge.
 pub view Stage() {
   <svg
     class="stage"
     viewBox="{-margin} {-margin} {width} {height}"
     role="img"
     aria-label="The sorting floor"
+    on.pointerdown={}
+    on.pointermove={drag.follow(event, width / event.width)}
+    on.pointerup={drag.release(event)}
+    on.pointercancel={drag.release(event)}
   >
     <Floor room={game.room}/>
     <Forecast/>
     <Bumpers bumpers={game.room.bumpers}/>
     <Chute room={game.room}/>
-    <Parcel age={:older} at={game.room.exit(game.plan).position}/>
-    <Parcel age={:younger} at={game.room.counter}/>
+    <Handles/>
   </svg>
 }

@@ -1,0 +1,44 @@
+// The three things on the floor that can be dragged, and what dragging each does to a plan.
+import ./chute
+import ./floor
+import ./motion { Motion }
+import ./plan { Plan }
+import ./room { Room }
+import ./vector { Vector }
+
+// An arrow begins at the parcel's rim, and reaches as far as it slides in this many seconds.
+const arrow_seconds = 0.4
+
+pub type Handle = throw_arrow | exit_arrow | exit_parcel
+
+pub fn arrow_tip(motion: Motion) -> Vector {
+  motion.position + motion.velocity.unit() * floor.parcel_radius + motion.velocity * arrow_seconds
+}
+
+pub fn Handle.position(self, room: Room, plan: Plan) -> Vector {
+  match self {
+    :throw_arrow => arrow_tip(room.throw(plan))
+    :exit_arrow => arrow_tip(room.exit(plan))
+    :exit_parcel => room.exit(plan).position
+  }
+}
+
+// The plan that puts this handle as near to `spot` as the dials allow.
+pub fn Handle.moved(self, room: Room, plan: Plan, spot: Vector) -> Plan {
+  match self {
+    :throw_arrow => {
+      (angle, speed) = read_arrow(spot - room.counter, room.facing)
+      plan.turned(:aim, angle).turned(:speed, speed)
+    }
+    :exit_arrow => {
+      (angle, speed) = read_arrow(spot - room.exit(plan).position, room.outlet.forward)
+      plan.turned(:exit_angle, angle).turned(:exit_speed, speed)
+    }
+    :exit_parcel => plan.turned(:exit_place, chute.nearest(room.outlet.place_of(spot)))
+  }
+}
+
+fn read_arrow(arrow: Vector, straight_ahead: Vector) -> (Int, Int) {
+  angle = chute.nearest(arrow.degrees_from(straight_ahead) * 10.0)
+  (angle, chute.nearest((arrow.length() - floor.parcel_radius) / arrow_seconds))
+}
