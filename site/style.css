@@ -50,6 +50,8 @@ main {
 .room h2 { flex: none; margin: 0; font: 700 1.35rem var(--font-heading); color: var(--brass); }
 .room hgroup p { margin: 0; font-size: 0.95rem; line-height: 1.35; color: var(--moonlight); }
 
+.scene { position: relative; }
+
 /* Paper with the striped edge of an airmail envelope. */
 .airmail {
   border: 6px solid transparent;

@@ -6,7 +6,9 @@ import ./views/dials { Dials }
 import ./views/gauges { Gauges }
 import ./views/masthead { Masthead }
 import ./views/stage { Stage }
+import ./views/timeline { Timeline }
 import ./views/toolbar { Toolbar }
+import ./views/verdict { Verdict }
 
 view Page() {
   <main class="light">
@@ -17,7 +19,11 @@ view Page() {
           <h2>{game.round.title}</h2>
           <p>{game.round.puzzle.hint}</p>
         </hgroup>
-        <Stage/>
+        <div class="scene">
+          <Stage/>
+          <Verdict/>
+        </div>
+        <Timeline/>
       </section>
       <aside class="airmail docket" aria-label="Your plan">
         <Dials/>

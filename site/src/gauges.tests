@@ -1,22 +1,7 @@
-import test_tabs { BrowserTab, css, open_tab }
+import test_tabs { css, open_tab }
+import ./steps { plan_square_hit }
 
 with test_tabs
-
-// In Express Lane, this throws straight up from (470, 470) at 150 cm/s, and lets the older self out
-// straight across from (0, 320). At 410 cm/s it hits squarely, a second after the throw. The parcel
-// leaves at (410, -150), which is 437 cm/s at -20.1 degrees, and takes 1.05 s over the last 430 cm.
-// By then it has climbed 157.3 cm, and is 7.3 above the middle of the mouth.
-fn plan_square_hit() -> BrowserTab {
-  tab = open_tab("/")
-  tab.click("Round 2")
-  tab.type("Throw angle", "50")
-  tab.type("Throw speed", "150")
-  tab.type("Exit time", "0")
-  tab.type("Exit position", "-50")
-  tab.type("Exit angle", "0")
-  tab.type("Exit speed", "410")
-  tab
-}
 
 test "the gauges show what was proposed, what's delivered, the gap and the tolerance" {
   tab = plan_square_hit()

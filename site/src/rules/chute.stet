@@ -30,6 +30,7 @@ pub fn entry_for(exit: Crossing) -> Crossing {
 }
 
 pub fn seconds(ticks: Int) -> F64 { F64(ticks) / F64(ticks_per_second) }
+pub fn nearest_tick(time: F64) -> Int { nearest(time * F64(ticks_per_second)) }
 
 // An opening in one side of the floor. Parcels pass through it in the direction `forward`.
 pub data Mouth { side: Side, center: Vector, forward: Vector }
@@ -60,7 +61,7 @@ pub fn Mouth.distance_to(self, position: Vector) -> F64 {
 // Reads a parcel that's in this mouth, to the nearest tick and millimeter.
 pub fn Mouth.measure(self, motion: Motion) -> Crossing {
   Crossing {
-    tick: nearest(motion.time * F64(ticks_per_second)),
+    tick: nearest_tick(motion.time),
     place: millimeters(@place_of(motion.position)),
     forward: millimeters(motion.velocity.dot(@forward)),
     sideways: millimeters(motion.velocity.dot(@forward.right())),

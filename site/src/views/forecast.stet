@@ -12,18 +12,27 @@ pub view Forecast() {
   live lane = Lane(game.room, game.plan)
 
   <g clip-path="url(#floor)">
-    <path class="lane" d={line_through(@lane.points())} stroke-width={2.0 * floor.parcel_radius}/>
+    <LaneStripe lane={@lane}/>
     <Course age={:older} track={@meeting.older}/>
     <Course age={:younger} track={@meeting.younger}/>
     for i, bump in @meeting.bumps key i { <Pair pose={bump} class="bump"/> }
     if @meeting.bumps.last() is some(bump) {
-      if @lane.position_at(bump.time) is some(due) {
-        <circle class="due" transform={moved_to(due)} r={floor.parcel_radius + 5.0}/>
-      }
+      <DueRing lane={@lane} time={bump.time}/>
     } else if @meeting.closest_pass() is some(pass) {
       <Pair pose={pass} class="near-miss"/>
     }
   </g>
+}
+
+pub view LaneStripe(lane: Lane) {
+  <path class="lane" d={line_through(lane.points())} stroke-width={2.0 * floor.parcel_radius}/>
+}
+
+// Rings the place where the thrown parcel ought to be.
+pub view DueRing(lane: Lane, time: F64) {
+  if lane.position_at(time) is some(due) {
+    <circle class="due" transform={moved_to(due)} r={floor.parcel_radius + 5.0}/>
+  }
 }
 
 view Course(age: Age, track: Track) {

@@ -2,6 +2,7 @@
 import ../drag
 import ../game
 import ../rules/floor
+import ./film { Capsule, Film }
 import ./forecast { Forecast }
 import ./handles { Handles }
 import ./scenery { Bumpers, Chute, Floor }
@@ -24,9 +25,11 @@ pub view Stage() {
     on.pointercancel={drag.release(event)}
   >
     <Floor room={game.room}/>
-    <Forecast/>
+    if game.frame is some(frame) { <Film frame={frame}/> } else { <Forecast/> }
     <Bumpers bumpers={game.room.bumpers}/>
-    <Chute room={game.room}/>
-    <Handles/>
+    <Chute room={game.room}>
+      if game.frame?.in_tube is some(share) { <Capsule share={share}/> }
+    </Chute>
+    if game.frame is none { <Handles/> }
   </svg>
 }

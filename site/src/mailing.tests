@@ -1,0 +1,56 @@
+import test_tabs { becomes_true, css, open_tab, wait }
+import ./steps { plan_square_hit }
+
+with test_tabs
+
+const stamp = css(".rubber-stamp strong")
+
+// The chart runs from -2 s to 5 s, so 0 s is 28.57% of the way across.
+test "the timeline jumps back two seconds from the entry" {
+  tab = plan_square_hit()
+  expect tab.attribute(css(".span.younger line"), "x1") == some("28.57%")
+  expect tab.attribute(css(".knock"), "x1") == some("42.86%")
+  expect tab.attribute(css(".jump .back"), "x1") == some("57.84%")
+  expect tab.attribute(css(".jump .back"), "x2") == some("29.29%")
+  tab.type("Exit time", "150")
+  expect tab.attribute(css(".span.older line"), "x1") == some("50%")
+  expect tab.count(css(".jump")) == 0
+}
+
+test "mailing plays the slide, then the trip through the tube, and then gives the verdict" {
+  tab = plan_square_hit()
+  tab.set_frame_rate(10)
+  tab.click("Mail it")
+  expect becomes_true(2s, () => tab.texts(css(".clock")) == ["1.50 s"])
+  expect tab.attribute(css(".parcel.younger"), "transform") == some("translate(675 245) scale(1)")
+  expect tab.attribute(css(".parcel.older"), "transform") == some("translate(410 320) scale(1)")
+  expect tab.count(css(".capsule")) == 0
+  wait(1s)
+  expect tab.count(css(".capsule")) == 1 and tab.count(stamp) == 0
+  wait(1.5s)
+  expect tab.texts(stamp) == ["Paradox"]
+}
+
+test "a change calls the parcel back, and it can then be mailed from the start" {
+  tab = plan_square_hit()
+  tab.click("Mail it")
+  wait(3s)
+  tab.type("Exit time", "150")
+  wait(5s)
+  expect tab.count(stamp) == 0
+  tab.click("Mail it")
+  wait(2s)
+  tab.click("Skip")
+  expect tab.texts(stamp) == ["Undelivered"]
+  tab.click("Undo")
+  expect tab.count(stamp) == 0
+}
+
+test "an older self that's on the counter at the throw jams it" {
+  tab = open_tab("/")
+  tab.type("Exit time", "-200")
+  tab.type("Exit position", "-30")
+  tab.click("Mail it")
+  wait(3s)
+  expect tab.texts(stamp) == ["Jammed"] and tab.texts(css(".mismatch")) == ["jammed"]
+}

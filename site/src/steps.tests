@@ -1,0 +1,18 @@
+// Steps that several of the page's tests take.
+import test_tabs { BrowserTab, open_tab }
+
+// In Express Lane, this throws straight up from (470, 470) at 150 cm/s, and lets the older self out
+// straight across from (0, 320). At 410 cm/s it hits squarely, a second after the throw. The parcel
+// leaves at (410, -150), which is 437 cm/s at -20.1 degrees, and takes 1.05 s over the last 430 cm.
+// By then it has climbed 157.3 cm, and is 7.3 above the middle of the mouth.
+pub fn plan_square_hit() -> BrowserTab {
+  tab = open_tab("/")
+  tab.click("Round 2")
+  tab.type("Throw angle", "50")
+  tab.type("Throw speed", "150")
+  tab.type("Exit time", "0")
+  tab.type("Exit position", "-50")
+  tab.type("Exit angle", "0")
+  tab.type("Exit speed", "410")
+  tab
+}
