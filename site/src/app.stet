@@ -2,6 +2,7 @@
 import widgets/tabs
 import widgets/tooltips
 import ./game
+import ./views/clerk { ClerksNote }
 import ./views/dials { Dials }
 import ./views/gauges { Gauges }
 import ./views/masthead { Masthead }
@@ -28,7 +29,10 @@ view Page() {
       <aside class="airmail docket" aria-label="Your plan">
         <Dials/>
         <Gauges/>
-        <Toolbar/>
+        <div>
+          <Toolbar/>
+          <ClerksNote/>
+        </div>
       </aside>
     </tabs.Panel>
     <tooltips.Tooltips/>

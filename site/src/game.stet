@@ -1,5 +1,6 @@
 // The round that's being played, the player's plan for it, and whether that has been mailed.
 import extra/undo { History }
+import ./rules/desk { Attempt, Desk, first_attempt }
 import ./rules/plan { Plan }
 import ./rules/playback
 import ./rules/rounds { Round }
@@ -7,20 +8,21 @@ import ./rules/trial { Trial }
 
 pub type Phase = planning | mailing | judged
 
-pub var round = Round.front_counter
-pub var plan = Round.front_counter.puzzle.first_plan
-pub var history = History<Plan>.new()
+var desk = Desk(:front_counter, first_attempt(:front_counter))
+pub var history = History<Attempt>.new()
 pub var phase = Phase.planning
 var is_mid_gesture = false
 var seconds_played = 0.0
 
+pub live round = @desk.round
+pub live plan = @desk.attempt.plan
+pub live advice = @desk.advice
 pub live room = @round.puzzle.room
 pub live trial = Trial(@room, @plan)
 pub live frame = if @phase == :mailing { playback.frame_at(@trial, @seconds_played) } else { none }
 
 pub fn open(round: Round) {
-  @round = round
-  @plan = round.puzzle.first_plan
+  @desk = Desk(round, first_attempt(round))
   @history.clear()
   resume_planning()
 }
@@ -30,31 +32,51 @@ pub fn resume_planning() {
   @phase = :planning
 }
 
-// All the adjustments up to the next `end_gesture` are undone together. Any of them calls back a
-// parcel that's on its way, so a verdict is always about the plan that's showing.
+// Any change calls back a parcel that's on its way, so a verdict is always about the plan that
+// shows.
+fn revise(attempt: Attempt) {
+  @desk.revise(attempt)
+  resume_planning()
+}
+
+// All the adjustments up to the next `end_gesture` are undone together.
 pub fn adjust(plan: Plan) {
   if plan == @plan { return }
-  if not @is_mid_gesture { @history.record(@plan) }
+  if not @is_mid_gesture { @history.record(@desk.attempt) }
+  revise(Attempt { ..@desk.attempt, plan })
   @is_mid_gesture = true
-  @plan = plan
-  @phase = :planning
 }
 
 pub fn end_gesture() { @is_mid_gesture = false }
 
 pub fn start_over() {
-  resume_planning()
-  adjust(@round.puzzle.first_plan)
-  end_gesture()
+  if @desk.attempt != first_attempt(@round) { @history.record(@desk.attempt) }
+  revise(first_attempt(@round))
 }
 
 pub fn step_back() {
-  if @history.undo(edit @plan) { resume_planning() }
+  var attempt = copy @desk.attempt
+  if @history.undo(edit attempt) { revise(attempt) }
 }
 
 pub fn step_forward() {
-  if @history.redo(edit @plan) { resume_planning() }
+  var attempt = copy @desk.attempt
+  if @history.redo(edit attempt) { revise(attempt) }
 }
+
+pub fn ask_clerk() {
+  @desk.ask_clerk()
+  resume_planning()
+}
+
+pub fn take_advice() {
+  if @advice is not :offered(_) { return }
+  @history.record(@desk.attempt)
+  @desk.take_advice()
+  resume_planning()
+}
+
+pub fn decline_advice() { @desk.decline_advice() }
 
 pub fn mail_or_skip() {
   if @phase == :mailing { return judge() }

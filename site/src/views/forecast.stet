@@ -13,6 +13,9 @@ pub view Forecast() {
 
   <g clip-path="url(#floor)">
     <LaneStripe lane={@lane}/>
+    if game.advice is :offered(offer) {
+      <path class="advised" d={line_through(game.room.play(offer.plan).younger.points())}/>
+    }
     <Course age={:older} track={@meeting.older}/>
     <Course age={:younger} track={@meeting.younger}/>
     for i, bump in @meeting.bumps key i { <Pair pose={bump} class="bump"/> }

@@ -3,6 +3,10 @@ import ../game
 
 pub view Toolbar() {
   <div class="row">
+    <button id="assist" data-tip="Ask the clerk for an adjustment" on.click={game.ask_clerk()}>
+      <Icon name={icons.concierge_bell}/>
+      "Assist"
+    </button>
     <button
       class="ghost icon end"
       aria-label="Undo"

@@ -1,0 +1,56 @@
+import test_tabs { css, open_tab }
+import ./steps { plan_square_hit }
+
+with test_tabs
+
+const settings = css(".setting")
+const note = css(".note")
+
+test "an offer changes nothing until it's applied, and then does just what it said" {
+  tab = open_tab("/")
+  before = tab.texts(settings)
+  tab.click("Assist")
+  expect tab.texts(settings) == before
+  expect tab.texts(css(".note li")) == ["Exit time → −0.40 s"]
+  [from, to] = tab.texts(css(".promise strong")) else panic("it made no promise")
+  expect tab.texts(css(".mismatch")) == [from]
+  advised_path = tab.attribute(css(".advised"), "d")
+
+  tab.click("Apply")
+  expect tab.value("Exit time") == "-40" and tab.texts(css(".mismatch")) == [to]
+  expect tab.attribute(css(".course.younger"), "d") == advised_path
+  expect tab.count(note) == 0 and tab.is_focused("Assist")
+  tab.click("Undo")
+  expect tab.texts(settings) == before
+}
+
+test "an offer can be turned down" {
+  tab = plan_square_hit()
+  tab.click("Assist")
+  tab.click("No thanks")
+  expect tab.count(note) == 0 and tab.texts(css(".mismatch")) == ["188%"]
+}
+
+test "an offer is withdrawn when the plan that it was for changes" {
+  tab = plan_square_hit()
+  tab.click("Assist")
+  expect tab.count(note) == 1
+  tab.click(each("Exit speed up", "Undo", "Start over", "Round 3"))
+  expect tab.count(note) == 0
+}
+
+test "each offer lowers the mismatch that shows, until the clerk says that it can't" {
+  tab = plan_square_hit()
+  var percent = 188
+  loop {
+    tab.click("Assist")
+    if not tab.is_visible("Apply") { break }
+    tab.click("Apply")
+    shown = tab.texts(css(".mismatch"))[0].replace("%", "").to_int() else panic("it now misses")
+    expect shown < percent
+    percent = shown
+  }
+
+  expect percent <= 25
+  expect tab.texts(note) == ["None of the clerk’s trial runs did better than this."]
+}

@@ -1,0 +1,43 @@
+// The clerk's reply to the assist button.
+import ../game
+import ../rules/assist { Offer }
+import ../rules/plan { Dial }
+import ./units
+import ./wording
+
+pub view ClerksNote() {
+  <div class="reply" role="status">
+    match game.advice {
+      :not_asked => {}
+      :offered(offer) => <Suggestion offer={offer}/>
+      :nothing_better => <p class="note">"None of the clerk’s trial runs did better than this."</p>
+    }
+  </div>
+}
+
+view Suggestion(offer: Offer) {
+  // The note goes away with its buttons, so the focus returns to the one that asked for it.
+  fn answer(is_taken: Bool) {
+    if is_taken { game.take_advice() } else { game.decline_advice() }
+    Window.focus("assist")
+  }
+
+  <div class="note">
+    <p class="promise">
+      "The clerk’s trial run cut the mismatch from "
+      <strong>{wording.mismatch(game.trial.outcome)}</strong>
+      " to "
+      <strong>{wording.mismatch(offer.outcome)}</strong>
+      "."
+    </p>
+    <ul>
+      for dial in Dial.all if offer.plan.get(dial) != game.plan.get(dial) {
+        <li>"{units.dial_name(dial)} → {units.setting(dial, offer.plan.get(dial))}"</li>
+      }
+    </ul>
+    <div class="row">
+      <button class="small" autofocus on.click={answer(true)}>"Apply"</button>
+      <button class="small ghost" on.click={answer(false)}>"No thanks"</button>
+    </div>
+  </div>
+}
