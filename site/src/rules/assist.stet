@@ -7,6 +7,7 @@ import ./trial { Outcome, Trial, has_less_mismatch }
 
 const nudge_sizes = [1, 2, 3, 5, 8, 12, 18, 27, 40, 60, 90, 135, 200]
 const shares = [1.0, 0.7, 0.5, 0.3, 0.15, 0.05]
+const detour_steps = 40
 
 // An adjusted plan, and how its trial run came out.
 pub data Offer { plan: Plan, outcome: Outcome }
@@ -27,20 +28,22 @@ pub fn suggest(room: Room, plan: Plan, known_loop: Plan) -> Offer? {
   }
 
   current = Trial(room, plan).outcome
-  for guesses in [single_turns(plan), joint_turns(room, plan)] {
+  (singles, joints) = (single_turns(plan), joint_turns(room, plan))
+  for guesses in [singles, joints] {
     if best_of(room, guesses, current) is some(offer) and helps_a_lot(offer.outcome, current) {
       return offer
     }
   }
 
-  for share in reverse shares {
-    guess = turned_by(plan, turns_between(plan, known_loop), share)
+  detours = steps_between(plan, known_loop)
+  for guess in detours {
     if try_out(room, guess, current) is some(offer) and helps_a_lot(offer.outcome, current) {
       return offer
     }
   }
 
-  try_out(room, known_loop, current)
+  if try_out(room, known_loop, current) is some(offer) { return offer }
+  best_of(room, singles + joints + detours, current)
 }
 
 fn try_out(room: Room, guess: Plan, to_beat: Outcome) -> Offer? {
@@ -62,9 +65,9 @@ fn best_of(room: Room, guesses: [Plan], current: Outcome) -> Offer? {
   best
 }
 
-// Whether an improvement takes at least a fifth off the mismatch.
+// Whether an improvement takes at least a fifth off the mismatch, or closes the loop.
 table helps_a_lot(after: Outcome, before: Outcome) -> Bool {
-  :delivered(_, a) | :delivered(_, b) => 5 * a.percent() <= 4 * b.percent() or a.agree()
+  :delivered(_, a) | :delivered(_, b) => 5 * a.percent() <= 4 * b.percent() or a.agree() != b.agree()
   :missed(a)       | :missed(b)       => 5 * a <= 4 * b
   _                | _                => true
 }
@@ -81,8 +84,10 @@ fn joint_turns(room: Room, plan: Plan) -> List<Plan> {
   shares.map(share => turned_by(plan, turns, share))
 }
 
-fn turns_between(from: Plan, to: Plan) -> List<F64> {
-  Dial.all.map(dial => F64(to.get(dial) - from.get(dial)))
+// The nearest come first, so that the clerk gives away as little of its answer as it can.
+fn steps_between(from: Plan, to: Plan) -> List<Plan> {
+  turns = Dial.all.map(dial => F64(to.get(dial) - from.get(dial)))
+  List.filled_by(detour_steps, step => turned_by(from, turns, F64(step) / F64(detour_steps)))
 }
 
 fn turned_by(plan: Plan, turns: [F64], share: F64) -> Plan {

@@ -30,3 +30,9 @@ test "taking the clerk's advice closes the loop from anywhere" (round: Round, st
 
   expect Trial(room, plan).outcome.is_closed()
 }
+
+test "the clerk's first offer doesn't give away the loop that it knows" {
+  puzzle = each(Round.all).puzzle
+  offer = assist.suggest(puzzle.room, puzzle.first_plan, puzzle.known_loop)
+  expect offer is some(first) and first.plan != puzzle.known_loop
+}
