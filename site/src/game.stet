@@ -3,12 +3,14 @@ import extra/undo { History }
 import ./rules/desk { Attempt, Desk, first_attempt }
 import ./rules/plan { Plan }
 import ./rules/playback
+import ./rules/postmark { award }
 import ./rules/rounds { Round }
 import ./rules/trial { Trial }
+import ./saved
 
 pub type Phase = planning | mailing | judged
 
-var desk = Desk(:front_counter, first_attempt(:front_counter))
+var desk = Desk(saved.progress.round, saved.progress.draft(saved.progress.round))
 pub var history = History<Attempt>.new()
 pub var phase = Phase.planning
 var is_mid_gesture = false
@@ -20,9 +22,17 @@ pub live advice = @desk.advice
 pub live room = @round.puzzle.room
 pub live trial = Trial(@room, @plan)
 pub live frame = if @phase == :mailing { playback.frame_at(@trial, @seconds_played) } else { none }
+pub live earned = if @phase == :judged { award(@round, @desk.attempt) } else { none }
+
+task save_draft {
+  restart on @round, @desk.attempt
+
+  saved.keep_draft(@round, @desk.attempt)
+}
 
 pub fn open(round: Round) {
-  @desk = Desk(round, first_attempt(round))
+  if round == @round { return }
+  @desk = Desk(round, saved.progress.draft(round))
   @history.clear()
   resume_planning()
 }
@@ -99,4 +109,7 @@ task play_film {
   judge()
 }
 
-fn judge() { @phase = :judged }
+fn judge() {
+  @phase = :judged
+  if @earned is some(earned) { saved.collect(earned) }
+}

@@ -16,3 +16,10 @@ pub fn plan_square_hit() -> BrowserTab {
   tab.type("Exit speed", "410")
   tab
 }
+
+// The first round's loop closes with an exit at about tick -28.
+pub fn mail_with_exit_at(tab: BrowserTab, tick: Int) {
+  tab.type("Exit time", "{tick}")
+  tab.click("Mail it")
+  tab.click("Skip")
+}

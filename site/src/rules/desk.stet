@@ -1,4 +1,5 @@
 // The player's plan for a round, together with the clerk's advice about it.
+import json { Json }
 import ./assist { Offer }
 import ./plan { Plan }
 import ./rounds { Round }
@@ -6,6 +7,7 @@ import ./trial { Trial, has_less_mismatch }
 
 // A plan is assisted if any of the clerk's advice went into it.
 pub data Attempt { plan: Plan, is_assisted: Bool = false }
+pub Attempt is Json
 
 pub type Advice = not_asked | offered(Offer) | nothing_better
 

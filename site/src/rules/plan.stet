@@ -1,4 +1,5 @@
 // The six numbers that the player chooses.
+import json { Json }
 import ./chute { Crossing }
 import ./vector { Vector }
 
@@ -18,6 +19,8 @@ pub data Plan {
   exit_angle: ExitAngle,
   exit_speed: Speed,
 }
+
+pub Plan is Json
 
 pub fn Plan.new(
   aim: Aim,

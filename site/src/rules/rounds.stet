@@ -1,4 +1,5 @@
 // The seven puzzles. The early ones begin with most of their dials already right.
+import json { Json }
 import ./chute { inlet, outlet }
 import ./comparison { Tolerance }
 import ./floor { Bumper }
@@ -17,6 +18,8 @@ pub table Round    | title: Str         | puzzle: Puzzle {
   pillar_box       | "Pillar Box"       | pillar_box
   dead_letters     | "Dead Letters"     | dead_letters
 }
+
+pub Round is Json
 
 pub fn Round.number(self) -> Int { Int(self) + 1 }
 pub fn Round.next(self) -> Round? { Round.all.get(Int(self) + 1) }

@@ -24,3 +24,16 @@ header :global([role=tab][aria-selected=true]) {
   background: var(--paper);
   color: var(--night);
 }
+
+.done {
+  position: absolute;
+  right: -5px;
+  bottom: -5px;
+  display: grid;
+  padding: 2px;
+  border-radius: 50%;
+  background: var(--brass);
+  color: var(--night);
+}
+
+.done :global(svg) { width: 12px; height: 12px; stroke-width: 4; }

@@ -1,7 +1,9 @@
 // The title, and the tabs for the rounds.
+import icons { Icon }
 import widgets/tabs
 import ../game
 import ../rules/rounds { Round }
+import ../saved
 
 pub view Masthead() {
   <header>
@@ -16,6 +18,10 @@ pub view Masthead() {
       view label(round) {
         <span class="sr-only">"Round "</span>
         "{round.number()}"
+        if saved.postmarks.any(postmark => postmark.round == round) {
+          <span class="done"><Icon name={icons.check}/></span>
+          <span class="sr-only">" (postmarked)"</span>
+        }
       }
     </tabs.Tabs>
   </header>

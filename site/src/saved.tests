@@ -1,0 +1,44 @@
+import test_tabs { css, open_blank_tab, open_tab }
+import ./steps { mail_with_exit_at }
+
+with test_tabs
+
+const done = css(".done")
+
+test "each round keeps its own plan, through a switch and a reload" {
+  tab = open_tab("/")
+  tab.type("Exit time", "12")
+  tab.click("Round 3")
+  tab.type("Exit time", "34")
+  tab.reload()
+  expect tab.texts(css(".room h2")) == ["Return to Sender"] and tab.value("Exit time") == "34"
+  tab.click("Round 1")
+  expect tab.value("Exit time") == "12"
+}
+
+test "a round is done only once a closed loop has been mailed, and then it stays done" {
+  tab = open_tab("/")
+  mail_with_exit_at(tab, 40)
+  tab.type("Exit time", "-28")
+  expect tab.count(done) == 0
+  mail_with_exit_at(tab, -28)
+  tab.reload()
+  mail_with_exit_at(tab, 40)
+  expect tab.count(done) == 1 and tab.is_visible("Round 1 (postmarked)")
+}
+
+test "playing in a second tab doesn't lose the first one's postmark" {
+  (first, second) = (open_tab("/"), open_tab("/"))
+  second.click("Round 2")
+  mail_with_exit_at(first, -28)
+  second.type("Exit time", "34")
+  first.reload()
+  expect first.count(done) == 1 and second.count(done) == 1
+}
+
+test "the page starts afresh if what's saved can't be read" {
+  tab = open_blank_tab()
+  tab.store(:local, "progress", `{"round": "attic"}`)
+  tab.visit("/")
+  expect tab.value("Exit time") == "50"
+}
