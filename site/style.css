@@ -65,6 +65,18 @@ main {
   box-shadow: 0 10px 30px #0007;
 }
 
+dialog.airmail { width: var(--dialog-width, 32rem); max-width: calc(100vw - 1rem); overflow-x: hidden; }
+dialog.airmail h2 { margin: 0; font: 700 1.6rem var(--font-heading); }
+dialog.airmail::backdrop { background: #0a1120aa; }
+
+.stamped { margin: 1.25rem 0; animation: stamp 0.25s 0.2s ease-in backwards; }
+
+@keyframes stamp { from { scale: 2; opacity: 0; } }
+
+@media (prefers-reduced-motion: reduce) {
+  @keyframes stamp { from { opacity: 0; } }
+}
+
 .docket { display: grid; gap: 0.7rem; padding: 0.75rem 0.85rem; }
 
 @media (max-width: 56rem) {

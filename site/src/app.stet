@@ -2,6 +2,8 @@
 import widgets/tabs
 import widgets/tooltips
 import ./game
+import ./views/album { Album }
+import ./views/award { Award }
 import ./views/clerk { ClerksNote }
 import ./views/dials { Dials }
 import ./views/gauges { Gauges }
@@ -12,8 +14,10 @@ import ./views/toolbar { Toolbar }
 import ./views/verdict { Verdict }
 
 view Page() {
+  var is_album_open = false
+
   <main class="light">
-    <Masthead/>
+    <Masthead on.open_album={@is_album_open = true}/>
     <tabs.Panel id="rounds" class="office">
       <section class="room">
         <hgroup>
@@ -35,6 +39,10 @@ view Page() {
         </div>
       </aside>
     </tabs.Panel>
+    if game.earned is some(earned) {
+      <Award earned={earned} on.open_album={@is_album_open = true}/>
+    }
+    if @is_album_open { <Album on.close={@is_album_open = false}/> }
     <tooltips.Tooltips/>
   </main>
 }

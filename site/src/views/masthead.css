@@ -1,5 +1,7 @@
 header { display: flex; flex-wrap: wrap; align-items: center; gap: 0.5rem 1.25rem; }
 h1 { margin: 0 auto 0 0; font-size: 1.7rem; font-weight: 700; color: var(--paper); }
+button { color: var(--moonlight); }
+button:hover { background: #fff2; }
 em { color: var(--brass); }
 
 header :global([role=tablist]) { gap: 0.35rem; border: 0; box-shadow: none; overflow: visible; }

@@ -5,7 +5,7 @@ import ../game
 import ../rules/rounds { Round }
 import ../saved
 
-pub view Masthead() {
+pub view Masthead(on.open_album) {
   <header>
     <h1>"Mailed to " <em>"Yesterday"</em></h1>
     <tabs.Tabs
@@ -24,5 +24,9 @@ pub view Masthead() {
         }
       }
     </tabs.Tabs>
+    <button class="ghost" on.click={on.open_album()}>
+      <Icon name={icons.stamp}/>
+      "Postmarks {saved.postmarks.size}/{Round.all.size}"
+    </button>
   </header>
 }

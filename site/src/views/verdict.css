@@ -19,9 +19,4 @@
 
 .rubber-stamp strong { font: 700 clamp(1.5rem, 4vw, 2.75rem) var(--font-figures); letter-spacing: 0.1em; text-transform: uppercase; }
 
-@keyframes stamp { from { scale: 2.2; opacity: 0; } }
 @keyframes clear-away { to { opacity: 0; } }
-
-@media (prefers-reduced-motion: reduce) {
-  @keyframes stamp { from { opacity: 0; } }
-}
