@@ -77,6 +77,9 @@ dialog.airmail::backdrop { background: #0a1120aa; }
   @keyframes stamp { from { opacity: 0; } }
 }
 
+#assist { border: 1px solid #a9862f; background: #f0d58d; font-weight: 700; }
+#assist:hover { background: var(--brass); }
+
 .docket { display: grid; gap: 0.7rem; padding: 0.75rem 0.85rem; }
 
 @media (max-width: 56rem) {

@@ -11,7 +11,7 @@ test "an offer changes nothing until it's applied, and then does just what it sa
   before = tab.texts(settings)
   tab.click("Assist")
   expect tab.texts(settings) == before
-  expect tab.texts(css(".note li")) == ["Exit time → −0.40 s"]
+  expect tab.texts(css(".note li")) == ["Exit time −0.40 s"]
   [from, to] = tab.texts(css(".promise strong")) else panic("it made no promise")
   expect tab.texts(css(".mismatch")) == [from]
   advised_path = tab.attribute(css(".advised"), "d")
@@ -53,4 +53,14 @@ test "each offer lowers the mismatch that shows, until the clerk says that it ca
 
   expect percent <= 25
   expect tab.texts(note) == ["None of the clerk’s trial runs did better than this."]
+}
+
+test "for a parcel that misses, the clerk finds a way into the chute" {
+  tab = open_tab("/")
+  tab.click("Round {each(2..=7)}")
+  expect tab.count(css(".marker")) == 0
+  tab.click("Assist")
+  expect tab.has_text(note, "this got the parcel into the chute")
+  tab.click("Apply")
+  expect tab.count(css(".marker")) == 3
 }

@@ -3,6 +3,7 @@ import ./chute
 import ./newton
 import ./plan { Dial, Plan }
 import ./room { Room }
+import ./survey { survey }
 import ./trial { Outcome, Trial, has_less_mismatch }
 
 const nudge_sizes = [1, 2, 3, 5, 8, 12, 18, 27, 40, 60, 90, 135, 200]
@@ -28,7 +29,7 @@ pub fn suggest(room: Room, plan: Plan, known_loop: Plan) -> Offer? {
   }
 
   current = Trial(room, plan).outcome
-  (singles, joints) = (single_turns(plan), joint_turns(room, plan))
+  (singles, joints) = (single_turns(room, plan), joint_turns(room, plan))
   for guesses in [singles, joints] {
     if best_of(room, guesses, current) is some(offer) and helps_a_lot(offer.outcome, current) {
       return offer
@@ -65,18 +66,30 @@ fn best_of(room: Room, guesses: [Plan], current: Outcome) -> Offer? {
   best
 }
 
-// Whether an improvement takes at least a fifth off the mismatch, or closes the loop.
+// Whether an improvement gets the parcel into the chute, takes a fifth off the mismatch or closes
+// the loop. A nearer miss doesn't count, since it's seldom on the way to a loop.
 table helps_a_lot(after: Outcome, before: Outcome) -> Bool {
   :delivered(_, a) | :delivered(_, b) => 5 * a.percent() <= 4 * b.percent() or a.agree() != b.agree()
-  :missed(a)       | :missed(b)       => 5 * a <= 4 * b
-  _                | _                => true
+  :delivered(_, _) | _                => true
+  _                | _                => false
 }
 
-fn single_turns(plan: Plan) -> List<Plan> {
-  nudge_sizes.flat_map(size => Dial.all.flat_map(dial => [
-    plan.nudged(dial, size),
-    plan.nudged(dial, -size),
-  ]))
+fn single_turns(room: Room, plan: Plan) -> List<Plan> {
+  var guesses = List<Plan>()
+  for size in nudge_sizes {
+    for dial in Dial.all {
+      guesses += [plan.nudged(dial, size), plan.nudged(dial, -size)]
+    }
+  }
+
+  // A way into the chute can be narrow enough to fall between two nudges.
+  for dial in Dial.all {
+    for stretch in survey(room, plan, dial).filter(stretch => stretch.prospect == :goes_in) {
+      guesses.push(plan.turned(dial, (stretch.from + stretch.to) / 2))
+    }
+  }
+
+  guesses
 }
 
 fn joint_turns(room: Room, plan: Plan) -> List<Plan> {

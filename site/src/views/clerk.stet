@@ -22,21 +22,25 @@ view Suggestion(offer: Offer) {
     Window.focus("assist")
   }
 
-  <div class="note">
+  <div class="note offer">
     <p class="promise">
-      "The clerk’s trial run cut the mismatch from "
-      <strong>{wording.mismatch(game.trial.outcome)}</strong>
-      " to "
+      if offer.outcome is :delivered(_, _) and game.trial.outcome is not :delivered(_, _) {
+        "In a trial run, this got the parcel into the chute, with a mismatch of "
+      } else {
+        "In a trial run, this cut the mismatch from "
+        <strong>{wording.mismatch(game.trial.outcome)}</strong>
+        " to "
+      }
       <strong>{wording.mismatch(offer.outcome)}</strong>
       "."
     </p>
     <ul>
       for dial in Dial.all if offer.plan.get(dial) != game.plan.get(dial) {
-        <li>"{units.dial_name(dial)} → {units.setting(dial, offer.plan.get(dial))}"</li>
+        <li>"{units.dial_name(dial)} {units.setting(dial, offer.plan.get(dial))}"</li>
       }
     </ul>
-    <div class="row">
-      <button class="small" autofocus on.click={answer(true)}>"Apply"</button>
+    <div class="answers">
+      <button class="small primary" autofocus on.click={answer(true)}>"Apply"</button>
       <button class="small ghost" on.click={answer(false)}>"No thanks"</button>
     </div>
   </div>
