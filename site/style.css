@@ -19,6 +19,9 @@
 .younger { --tint: var(--younger); }
 .older { --tint: var(--older); }
 
+/* The writing grows with the floor on a large screen. */
+html { font-size: max(100%, min(1.85vh, 1.1vw)); }
+
 body {
   min-height: 100dvh;
   background: var(--night) radial-gradient(ellipse at 35% 45%, #223252, var(--night) 75%);
@@ -26,10 +29,11 @@ body {
 
 main {
   /* The floor is as wide as it can be while the whole room still fits the window's height. */
-  --room-width: max(36rem, (100dvh - 14.5rem) * 1040 / 680);
+  --room-width: max(36rem, (100dvh - 15.5rem) * 1040 / 680);
   --form-width: 25.5rem;
 
   display: grid;
+  grid-template-columns: minmax(0, 1fr);
   gap: 0.75rem;
   max-width: calc(var(--room-width) + var(--form-width) + 3.5rem);
   margin: 0 auto;
@@ -46,7 +50,7 @@ main {
   padding: 0;
 }
 
-.room hgroup { display: flex; align-items: center; gap: 0.25rem 1rem; min-height: 2.75rem; }
+.room hgroup { display: flex; align-items: center; gap: 0.25rem 1rem; min-height: 2.75rem; margin-bottom: 0.4rem; }
 .room h2 { flex: none; margin: 0; font: 700 1.35rem var(--font-heading); color: var(--brass); }
 .room hgroup p { margin: 0; font-size: 0.95rem; line-height: 1.35; color: var(--moonlight); }
 
@@ -80,10 +84,20 @@ dialog.airmail::backdrop { background: #0a1120aa; }
 #assist { border: 1px solid #a9862f; background: #f0d58d; font-weight: 700; }
 #assist:hover { background: var(--brass); }
 
-.docket { display: grid; gap: 0.7rem; padding: 0.75rem 0.85rem; }
+.docket { display: grid; grid-template-columns: minmax(0, 1fr); gap: 0.7rem; padding: 0.75rem 0.85rem; }
 
 @media (max-width: 56rem) {
   main { padding-inline: 0.5rem; }
   .office { grid-template-columns: minmax(0, 1fr); gap: 0.75rem; }
-  .room hgroup { flex-wrap: wrap; }
+  .room hgroup { flex-wrap: wrap; margin: 0; }
+}
+
+/* On a phone, the floor stays in sight while the sliders scroll under it. */
+@media (max-width: 56rem) and (orientation: portrait) {
+  html { scroll-padding-top: 66vw; }
+  .office { display: flex; flex-direction: column; align-items: stretch; gap: 0.5rem; }
+  .room { display: contents; }
+  .scene { position: sticky; top: 0; z-index: 1; margin-inline: -0.5rem; background: var(--night); }
+  .legend { order: 1; }
+  body { background: var(--night); }
 }

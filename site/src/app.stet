@@ -1,12 +1,14 @@
 // A puzzle in which a parcel is knocked into a time chute by its own older self.
 import widgets/tabs
 import widgets/tooltips
+import ./commands
 import ./game
 import ./views/album { Album }
 import ./views/award { Award }
 import ./views/clerk { ClerksNote }
 import ./views/dials { Dials }
 import ./views/gauges { Gauges }
+import ./views/help { Help, Legend }
 import ./views/masthead { Masthead }
 import ./views/stage { Stage }
 import ./views/timeline { Timeline }
@@ -14,35 +16,48 @@ import ./views/toolbar { Toolbar }
 import ./views/verdict { Verdict }
 
 view Page() {
-  var is_album_open = false
-
-  <main class="light">
-    <Masthead on.open_album={@is_album_open = true}/>
+  <main class="light" on.keydown={commands.press(event)}>
+    <Masthead/>
     <tabs.Panel id="rounds" class="office">
-      <section class="room">
-        <hgroup>
-          <h2>{game.round.title}</h2>
-          <p>{game.round.puzzle.hint}</p>
-        </hgroup>
-        <div class="scene">
-          <Stage/>
-          <Verdict/>
-        </div>
-        <Timeline/>
-      </section>
-      <aside class="airmail docket" aria-label="Your plan">
-        <Dials/>
-        <Gauges/>
-        <div>
-          <Toolbar/>
-          <ClerksNote/>
-        </div>
-      </aside>
+      <SortingRoom/>
+      <Docket/>
     </tabs.Panel>
-    if game.earned is some(earned) {
-      <Award earned={earned} on.open_album={@is_album_open = true}/>
-    }
-    if @is_album_open { <Album on.close={@is_album_open = false}/> }
+    <Dialogs/>
     <tooltips.Tooltips/>
   </main>
+}
+
+view SortingRoom() {
+  <section class="room">
+    <hgroup>
+      <h2>{game.round.title}</h2>
+      <p>{game.round.puzzle.hint}</p>
+    </hgroup>
+    <div class="scene">
+      <Stage/>
+      <Verdict/>
+    </div>
+    <Timeline/>
+    <Legend/>
+  </section>
+}
+
+view Docket() {
+  <aside class="airmail docket" aria-label="Your plan">
+    <Dials/>
+    <Gauges/>
+    <div>
+      <Toolbar/>
+      <ClerksNote/>
+    </div>
+  </aside>
+}
+
+// A postmark that's earned while another dialog is open waits for that one to close.
+view Dialogs() {
+  match commands.sheet {
+    some(:help) => <Help on.close={commands.show(none)}/>
+    some(:album) => <Album on.close={commands.show(none)}/>
+    none => if game.earned is some(earned) { <Award earned={earned}/> }
+  }
 }

@@ -1,4 +1,4 @@
-import test_tabs { css, open_tab }
+import test_tabs { css, open_tab, role, wait }
 
 with test_tabs
 
@@ -20,4 +20,45 @@ test "a tab opens its round" {
   expect tab.attribute(css(".lane"), "d") == some("M900 130 L64.4 333.6")
   expect tab.attribute(css(".casing"), "d") == some("M950 170 L950 590 L-50 590 L-50 370")
   expect tab.count(css(".near-miss")) == 1 and tab.count(css(".bump")) == 0
+}
+
+test "a round can be won from the keyboard" {
+  tab = open_tab("/")
+  tab.press("a")
+  tab.press("enter")
+  tab.press("ctrl+z")
+  expect tab.value("Exit time") == "50"
+  tab.press("ctrl+shift+z")
+  tab.press("m")
+  tab.press("m")
+  tab.press("enter")
+  expect tab.texts(css(".room h2")) == ["Express Lane"] and tab.is_visible("Postmarks 1/7")
+}
+
+test "a postmark that's earned behind the help waits for it to close" {
+  tab = open_tab("/")
+  tab.type("Exit time", "-28")
+  tab.click("Mail it")
+  tab.click("How to play")
+  wait(5s)
+  expect tab.texts(css("dialog h2")) == ["How to play"]
+  tab.press("escape")
+  expect tab.texts(css("dialog h2")) == ["The parcel sent itself."]
+  tab.press("escape")
+  expect tab.count(role(:dialog)) == 0
+}
+
+test "the page fits a phone" {
+  tab = open_tab("/")
+  tab.resize(each(320, 390), 700)
+  tab.click("Round 7")
+  expect not tab.overflows_horizontally(css("html, .docket, .gauge"))
+  tab.click("Assist")
+  tab.click("Apply")
+  expect not tab.overflows_horizontally(css("html, .docket, .gauge"))
+}
+
+test "random use never breaks the page" {
+  set_time_limit(2m)
+  open_tab("/").run_random_steps(80)
 }

@@ -1,14 +1,16 @@
 // The envelope that comes back when a loop closes.
 import widgets/dialog { Dialog }
+import ../commands
 import ../game
 import ../rules/postmark { Postmark, first_class_percent }
 import ./postmark_art { PostmarkArt }
 import ./units
 
-pub view Award(earned: Postmark, on.open_album) {
+pub view Award(earned: Postmark) {
   fn move_on() {
     game.resume_planning()
-    if earned.round.next() is some(round) { game.open(round) } else { on.open_album() }
+    Window.scroll("html", 0, 0)
+    if earned.round.next() is some(round) { game.open(round) } else { commands.show(:album) }
   }
 
   <Dialog class="airmail" aria-label="Loop closed" on.close={game.resume_planning()}>

@@ -33,8 +33,8 @@ input::-moz-range-thumb { box-sizing: border-box; width: 10px; height: 20px; bor
 .key { display: flex; justify-content: center; gap: 1rem; margin: -0.4rem 0 0; font-size: 0.75rem; color: var(--muted-foreground); }
 .key span::before { content: ""; display: inline-block; width: 1rem; height: 8px; margin-right: 0.35rem; border-radius: 4px; background: var(--prospect); }
 
-/* Where there's height to spare, each slider gets a line of its own, and so a finer touch. */
-@media (min-width: 56rem) and (min-height: 49rem) {
+/* On a phone or a tall screen, each slider gets a line of its own, and so a finer touch. */
+@media (max-width: 30rem), (min-width: 56rem) and (min-height: 49rem) {
   .slider { grid-template-columns: auto minmax(0, 1fr) auto; }
   label { grid-area: 1 / 1 / 2 / 4; }
   .setting { grid-area: 1 / 1 / 2 / 4; justify-self: end; }
@@ -42,6 +42,6 @@ input::-moz-range-thumb { box-sizing: border-box; width: 10px; height: 20px; bor
 }
 
 @media (pointer: coarse) {
-  button { width: 2rem; height: 2.4rem; }
-  input { height: 2.4rem; }
+  button { width: 2rem; height: 2rem; }
+  input { height: 2rem; }
 }

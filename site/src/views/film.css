@@ -1,5 +1,6 @@
 path { fill: none; stroke-linecap: round; stroke-linejoin: round; }
 .trail { stroke: var(--tint); stroke-width: 5; stroke-opacity: 0.6; }
+.rewinding ~ .trail { stroke: color-mix(in srgb, var(--tint), white); }
 .flash { fill: none; stroke: white; stroke-width: 22; stroke-dasharray: 1.5 8.5; }
 
 .past { fill: #0f3d8f; opacity: 0; transition: opacity 0.3s; }

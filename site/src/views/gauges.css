@@ -15,7 +15,6 @@ p, h3 { margin: 0; }
   font-variant-numeric: tabular-nums;
   line-height: 1.35;
   text-align: center;
-  white-space: nowrap;
   transition: background 0.2s, border-color 0.2s;
 }
 
@@ -31,5 +30,5 @@ h3 { display: flex; align-items: center; justify-content: center; gap: 0.2rem; h
 .center { fill: var(--older); }
 .marker { fill: var(--younger); stroke: white; }
 
-.total { display: flex; gap: 0.6rem; font-size: 0.75rem; white-space: nowrap; }
+.total { display: flex; flex-wrap: wrap; gap: 0 0.6rem; font-size: 0.75rem; white-space: nowrap; }
 .total .end { margin-left: auto; }

@@ -1,13 +1,15 @@
 // The title, and the tabs for the rounds.
 import icons { Icon }
 import widgets/tabs
+import ../commands
 import ../game
 import ../rules/rounds { Round }
 import ../saved
 
-pub view Masthead(on.open_album) {
+pub view Masthead() {
   <header>
     <h1>"Mailed to " <em>"Yesterday"</em></h1>
+    <p>"The chute delivers two seconds into the past."</p>
     <tabs.Tabs
       id="rounds"
       aria-label="Rounds"
@@ -24,9 +26,17 @@ pub view Masthead(on.open_album) {
         }
       }
     </tabs.Tabs>
-    <button class="ghost" on.click={on.open_album()}>
+    <button class="ghost" on.click={commands.show(:album)}>
       <Icon name={icons.stamp}/>
       "Postmarks {saved.postmarks.size}/{Round.all.size}"
+    </button>
+    <button
+      class="ghost icon"
+      aria-label="How to play"
+      data-tip="How to play"
+      on.click={commands.show(:help)}
+    >
+      <Icon name={icons.circle_question_mark}/>
     </button>
   </header>
 }

@@ -6,7 +6,7 @@ svg { overflow: visible; }
 text { fill: var(--moonlight); font-size: 12px; text-anchor: middle; dominant-baseline: central; }
 .rule { stroke: #fff2; }
 .span line { stroke: var(--tint); stroke-width: 16; }
-.span text { fill: white; text-anchor: start; }
+.span text { fill: white; text-anchor: end; }
 .knock { stroke: white; stroke-width: 8; stroke-linecap: round; stroke-dasharray: 0 44; }
 .jump { fill: none; stroke: var(--brass); stroke-width: 2; stroke-linecap: round; }
 .jump text { fill: var(--brass); stroke: none; text-anchor: start; }

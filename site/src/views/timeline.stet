@@ -59,7 +59,7 @@ view Ruler() {
 view Span(age: Age, track: Track, y: Int, label: Str) {
   <g class="span {age.name}">
     <line x1="{across(track.start.time)}%" x2="{across(track.end_time)}%" y1={y} y2={y}/>
-    <text x="{across(track.start.time)}%" dx="5" y={y}>{label}</text>
+    <text x="{across(track.start.time)}%" dx="-5" y={y}>{label}</text>
   </g>
 }
 

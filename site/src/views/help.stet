@@ -1,0 +1,58 @@
+import widgets/dialog { Dialog }
+import widgets/shortcuts
+import ../commands
+import ../rules/chute
+
+pub view Help(on.close) {
+  <Dialog class="airmail help" aria-label="How to play" on.close={on.close()}>
+    <header class="row">
+      <h2>"How to play"</h2>
+      <button class="ghost end" on.click={on.close()}>"Close"</button>
+    </header>
+    <p>
+      "Whatever slides into the chute comes out of it two seconds earlier, which is "
+      "{chute.delay_ticks} ticks of the office clock. No throw can reach the chute. But a parcel "
+      "that’s going to go in has already come out, and can give itself a knock."
+    </p>
+    <ol>
+      <li>
+        <strong class="younger">"Aim the throw."</strong> " Drag the red arrow, or use the sliders."
+      </li>
+      <li>
+        <strong class="older">"Propose the exit."</strong>
+        " Say when, where and how the older self comes out."
+      </li>
+      <li>
+        <strong>"Make it come true."</strong>
+        " The parcel has to go in just as you said that it came out, two seconds later. When all three gauges are green, mail it."
+      </li>
+    </ol>
+    <h3>"If you’re stuck"</h3>
+    <p>
+      "Start with the blue parcel, and steer it across the pale lane. Throw to meet it there, and "
+      "then work the collision into the green ring. For a finer touch, hold Shift as you drag, or "
+      "hold down − or +."
+    </p>
+    <shortcuts.Sheet commands={commands.all}/>
+  </Dialog>
+}
+
+// Says what the marks on the floor mean.
+pub view Legend() {
+  <ul class="legend">
+    <li>
+      <svg viewBox="0 0 30 18" aria-hidden="true"><path class="stripe" d="M0 9H30"/></svg>
+      "The way it has to go in"
+    </li>
+    <li>
+      <svg viewBox="0 0 30 18" aria-hidden="true"><circle class="ring" cx="15" cy="9" r="6"/></svg>
+      "Where it should be when it’s hit"
+    </li>
+    <li>
+      <svg viewBox="0 0 30 18" aria-hidden="true">
+        <path class="arrow" d="M5 9H25m-5 -4l5 4l-5 4"/>
+      </svg>
+      "How it really comes out"
+    </li>
+  </ul>
+}
