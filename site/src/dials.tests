@@ -1,4 +1,5 @@
 import test_tabs { css, open_tab, wait }
+import ./steps { plan_square_hit }
 
 with test_tabs
 
@@ -56,4 +57,21 @@ test "Undo doesn't bring one round's plan into another" {
   tab.click("Throw speed up")
   tab.click("Round 2")
   expect tab.is_disabled("Undo")
+}
+
+test "a slider's colors tell the truth about where they are" {
+  (color, summary) = each(
+    ("goes_in", "It goes in, but comes out differently."),
+    ("collides", "They collide, but it misses the chute."),
+  )
+
+  tab = plan_square_hit()
+
+  // A stretch is drawn as "M{from} 0 H{to} …", and this takes the first one of its color.
+  shape = tab.attribute(css(".aim .{color}:not(.{color} ~ .{color})"), "d") else panic("no stretch")
+  words = shape.split(' ').list()
+  for end in [words[0], words[2]] {
+    tab.type("Throw angle", end[1..])
+    expect tab.texts(css(".summary")) == [summary]
+  }
 }

@@ -46,3 +46,17 @@ test "the first round's hint is true" {
   expect tab.texts(css(".summary")) == ["Entry and exit agree. Mail it!"]
   expect tab.texts(css(".within h3")) == ["Time", "Position", "Velocity"]
 }
+
+// They're nearest 0.75 s after the throw, when their centers are 229.8 cm apart.
+test "a near miss is given as the space between the parcels" {
+  tab = plan_square_hit()
+  tab.type("Throw speed", "410")
+  tab.type("Exit position", "-45")
+  expect tab.texts(css(".summary")) == ["They pass 170 cm apart."]
+}
+
+test "each round shows its own tolerance" {
+  tab = open_tab("/")
+  tab.click("Round 7")
+  expect tab.texts(css(".allowed")) == ["0.10 s allowed", "20.0 cm allowed", "40.0 cm/s allowed"]
+}

@@ -1,4 +1,5 @@
 import ./assist
+import ./plan { Dial }
 import ./track
 import ./trial { Trial }
 
@@ -35,4 +36,18 @@ test "the clerk's first offer doesn't give away the loop that it knows" {
   puzzle = each(Round.all).puzzle
   offer = assist.suggest(puzzle.room, puzzle.first_plan, puzzle.known_loop)
   expect offer is some(first) and first.plan != puzzle.known_loop
+}
+
+test "the first three rounds can be won with just the dials that their hints name" {
+  lessons: List<(Round, List<Dial>)> = [
+    (:front_counter, [:exit_tick]),
+    (:express_lane, [:aim, :speed]),
+    (:return_to_sender, [:exit_angle, :exit_speed]),
+  ]
+
+  for (round, dials) in lessons {
+    var plan = round.puzzle.first_plan
+    for dial in dials { plan = plan.turned(dial, round.puzzle.known_loop.get(dial)) }
+    expect Trial(round.puzzle.room, plan).outcome.is_closed()
+  }
 }
