@@ -54,3 +54,9 @@ test "an older self that's on the counter at the throw jams it" {
   wait(3s)
   expect tab.texts(stamp) == ["Jammed"] and tab.texts(css(".mismatch")) == ["jammed"]
 }
+
+test "a double click mails the parcel, and doesn't skip its journey" {
+  tab = open_tab("/")
+  tab.double_click("Mail it")
+  expect tab.is_visible("Skip")
+}

@@ -10,7 +10,8 @@ const last_second = 5
 
 pub view Timeline() {
   <div class="timeline">
-    <button class="primary" on.click={game.mail_or_skip()}>
+    // The second half of a double click would land on Skip.
+    <button class="primary" on.click={if event.click_count != 2 { game.mail_or_skip() }}>
       if game.phase == :mailing {
         <Icon name={icons.skip_forward}/>
         "Skip"
