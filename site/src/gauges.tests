@@ -26,6 +26,8 @@ test "the floor shows the same collision" {
   expect tab.attribute(css(".course.younger"), "d") == some("M470 470 L470 320 L900 162.7")
   expect tab.attribute(css(".bump .older"), "transform") == some("translate(410 320)")
   expect tab.attribute(css(".due"), "transform") == some("translate(490 120)")
+  expect tab.attribute(css(".bump .younger"), "transform") == some("translate(470 320)")
+  expect tab.attribute(css(".delivery"), "transform") == some("translate(0 362.7) rotate(-20.1)")
 }
 
 test "a parcel that never goes in has nothing to compare" {

@@ -9,6 +9,7 @@ const stamp = css(".rubber-stamp strong")
 test "the timeline jumps back two seconds from the entry" {
   tab = plan_square_hit()
   expect tab.attribute(css(".span.younger line"), "x1") == some("28.57%")
+  expect tab.attribute(css(".span.younger line"), "x2") == some("57.84%")
   expect tab.attribute(css(".knock"), "x1") == some("42.86%")
   expect tab.attribute(css(".jump .back"), "x1") == some("57.84%")
   expect tab.attribute(css(".jump .back"), "x2") == some("29.29%")
@@ -21,6 +22,8 @@ test "mailing plays the slide, then the trip through the tube, and then gives th
   tab = plan_square_hit()
   tab.set_frame_rate(10)
   tab.click("Mail it")
+  expect tab.attribute(css(".parcel.younger"), "transform") == some("translate(470 470) scale(1)")
+  expect tab.count(css(".parcel.older")) == 0
   expect becomes_true(2s, () => tab.texts(css(".clock")) == ["1.50 s"])
   expect tab.attribute(css(".parcel.younger"), "transform") == some("translate(675 245) scale(1)")
   expect tab.attribute(css(".parcel.older"), "transform") == some("translate(410 320) scale(1)")

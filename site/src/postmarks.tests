@@ -45,6 +45,7 @@ test "advice marks a plan as assisted, until it's undone or the round is started
   tab.click(next_step)
   mail_with_exit_at(tab, -28)
   expect tab.texts(css(".sorter")) == [sorter]
+  expect tab.is_visible(css("svg.assisted")) == (sorter == "Clerk assisted")
 }
 
 test "a closed loop that's called back earns nothing" {
