@@ -42,3 +42,12 @@ test "the page starts afresh if what's saved can't be read" {
   tab.visit("/")
   expect tab.value("Exit time") == "50"
 }
+
+test "a postmark is kept for this visit even if it can't be saved" {
+  tab = open_tab("/")
+  tab.set_storage_full(true)
+  mail_with_exit_at(tab, -28)
+  tab.click("Next round")
+  tab.type("Exit time", "34")
+  expect tab.is_visible("Postmarks 1/7")
+}
