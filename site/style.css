@@ -50,7 +50,14 @@ main {
   padding: 0;
 }
 
-.room hgroup { display: flex; align-items: center; gap: 0.25rem 1rem; min-height: 2.75rem; margin-bottom: 0.4rem; }
+.room hgroup {
+  display: flex;
+  align-items: center;
+  gap: 0.25rem 1rem;
+  min-height: 2.75rem;
+  margin-bottom: 0.4rem;
+}
+
 .room h2 { flex: none; margin: 0; font: 700 1.35rem var(--font-heading); color: var(--brass); }
 .room hgroup p { margin: 0; font-size: 0.95rem; line-height: 1.35; color: var(--moonlight); }
 
@@ -69,7 +76,12 @@ main {
   box-shadow: 0 10px 30px #0007;
 }
 
-dialog.airmail { width: var(--dialog-width, 32rem); max-width: calc(100vw - 1rem); overflow-x: hidden; }
+dialog.airmail {
+  width: var(--dialog-width, 32rem);
+  max-width: calc(100vw - 1rem);
+  overflow-x: hidden;
+}
+
 dialog.airmail h2 { margin: 0; font: 700 1.6rem var(--font-heading); }
 dialog.airmail::backdrop { background: #0a1120aa; }
 
@@ -84,7 +96,12 @@ dialog.airmail::backdrop { background: #0a1120aa; }
 #assist { border: 1px solid #a9862f; background: #f0d58d; font-weight: 700; }
 #assist:hover { background: var(--brass); }
 
-.docket { display: grid; grid-template-columns: minmax(0, 1fr); gap: 0.7rem; padding: 0.75rem 0.85rem; }
+.docket {
+  display: grid;
+  grid-template-columns: minmax(0, 1fr);
+  gap: 0.7rem;
+  padding: 0.75rem 0.85rem;
+}
 
 @media (max-width: 56rem) {
   main { padding-inline: 0.5rem; }

@@ -29,7 +29,8 @@ const standard = Tolerance { position: 250, velocity: 600, time: 15 }
 const strict = Tolerance { position: 200, velocity: 400, time: 10 }
 
 const front_counter = Puzzle {
-  hint: "The red parcel needs a knock from its older, blue self, who is running late. Change the exit time until the loop closes.",
+  hint: "The red parcel needs a knock from its older, blue self, who is running late. "
+    + "Change the exit time until the loop closes.",
   room: Room {
     counter: Vector(790.0, 330.0),
     facing: heading(165.0),
@@ -42,7 +43,8 @@ const front_counter = Puzzle {
 }
 
 const express_lane = Puzzle {
-  hint: "The older self is right on schedule. Drag the red arrow, so that your throw gets in its way.",
+  hint: "The older self is right on schedule. Drag the red arrow, so that your throw "
+    + "gets in its way.",
   room: Room {
     counter: Vector(470.0, 470.0),
     facing: heading(-95.0),
@@ -55,7 +57,8 @@ const express_lane = Puzzle {
 }
 
 const return_to_sender = Puzzle {
-  hint: "This throw is fine. Drag the blue arrow, so that the older self knocks it back along the pale lane.",
+  hint: "This throw is fine. Drag the blue arrow, so that the older self knocks it back "
+    + "along the pale lane.",
   room: Room {
     counter: Vector(110.0, 110.0),
     facing: heading(10.0),
@@ -69,7 +72,8 @@ const return_to_sender = Puzzle {
 }
 
 const early_delivery = Puzzle {
-  hint: "It’s ten meters from mouth to mouth, and there are two seconds to cover them. The older self may have to set off before you throw.",
+  hint: "It’s ten meters from mouth to mouth, and there are two seconds to cover them. "
+    + "The older self may have to set off before you throw.",
   room: Room {
     counter: Vector(600.0, 70.0),
     facing: heading(88.0),
@@ -83,7 +87,8 @@ const early_delivery = Puzzle {
 }
 
 const forwarding = Puzzle {
-  hint: "Turn the older self until the pale lane bounces off the long rail and runs back beside it. Then throw to meet it there.",
+  hint: "Turn the older self until the pale lane bounces off the long rail and runs "
+    + "back beside it. Then throw to meet it there.",
   room: Room {
     counter: Vector(80.0, 340.0),
     facing: heading(-62.0),
@@ -97,7 +102,8 @@ const forwarding = Puzzle {
 }
 
 const pillar_box = Puzzle {
-  hint: "Glance the older self off the pillar and into the pale lane. A centimeter goes a long way on a curve.",
+  hint: "Glance the older self off the pillar and into the pale lane. A centimeter goes "
+    + "a long way on a curve.",
   room: Room {
     counter: Vector(380.0, 470.0),
     facing: heading(-99.0),
@@ -111,7 +117,8 @@ const pillar_box = Puzzle {
 }
 
 const dead_letters = Puzzle {
-  hint: "Two rails, one narrow gap and the strictest inspector in the building. There’s more than one way round.",
+  hint: "Two rails, one narrow gap and the strictest inspector in the building. There’s "
+    + "more than one way round.",
   room: Room {
     counter: Vector(800.0, 370.0),
     facing: heading(164.0),

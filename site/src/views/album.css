@@ -1,5 +1,15 @@
 .album { --dialog-width: 58rem; }
-ul { display: flex; flex-wrap: wrap; justify-content: center; gap: 1.25rem; margin: 1rem 0 0; padding: 0; list-style: none; }
+
+ul {
+  display: flex;
+  flex-wrap: wrap;
+  justify-content: center;
+  gap: 1.25rem;
+  margin: 1rem 0 0;
+  padding: 0;
+  list-style: none;
+}
+
 li { display: grid; width: 16.5rem; margin: 0; aspect-ratio: 470 / 216; }
 
 .space {

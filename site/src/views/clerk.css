@@ -13,5 +13,16 @@
 .offer { grid-template-columns: minmax(0, 1fr) auto; }
 .answers { display: grid; grid-area: 1 / 2 / 3; align-content: center; gap: 0.15rem; }
 .promise { margin: 0; }
-ul { display: flex; flex-wrap: wrap; gap: 0 0.6rem; margin: 0; padding: 0; list-style: none; font-size: 0.75rem; font-weight: 700; }
+
+ul {
+  display: flex;
+  flex-wrap: wrap;
+  gap: 0 0.6rem;
+  margin: 0;
+  padding: 0;
+  list-style: none;
+  font-size: 0.75rem;
+  font-weight: 700;
+}
+
 li { margin: 0; }

@@ -1,6 +1,12 @@
 .dials { display: grid; gap: 0.6rem; }
 fieldset { display: block; min-width: 0; margin: 0; padding: 0; border: 0; }
-legend { margin: 0 0 0.1rem; padding: 0; font: 700 1.05rem var(--font-heading); color: var(--tint); }
+
+legend {
+  margin: 0 0 0.1rem;
+  padding: 0;
+  font: 700 1.05rem var(--font-heading);
+  color: var(--tint);
+}
 
 .slider {
   display: grid;
@@ -13,7 +19,15 @@ legend { margin: 0 0 0.1rem; padding: 0; font: 700 1.05rem var(--font-heading); 
 label { font-size: inherit; font-weight: 400; }
 .setting { font-family: var(--font-figures); text-align: end; }
 
-button { display: grid; place-items: center; width: 1.5rem; height: 1.6rem; min-height: 0; color: var(--tint); }
+button {
+  display: grid;
+  place-items: center;
+  width: 1.5rem;
+  height: 1.6rem;
+  min-height: 0;
+  color: var(--tint);
+}
+
 button:hover { background: #0001; }
 
 .collides { --prospect: #e0b455; }
@@ -21,17 +35,72 @@ button:hover { background: #0001; }
 
 /* The colors stop half a thumb short of each end, as the thumb's center does. */
 .groove { position: relative; display: grid; align-items: center; }
-.groove svg { position: absolute; left: 5px; width: calc(100% - 10px); height: 8px; border-radius: 4px; background: #ddd3bb; }
+
+.groove svg {
+  position: absolute;
+  left: 5px;
+  width: calc(100% - 10px);
+  height: 8px;
+  border-radius: 4px;
+  background: #ddd3bb;
+}
+
 .groove path { fill: var(--prospect); stroke: var(--prospect); vector-effect: non-scaling-stroke; }
 
-input { position: relative; width: 100%; height: 1.75rem; min-height: 0; margin: 0; appearance: none; background: none; cursor: pointer; }
+input {
+  position: relative;
+  width: 100%;
+  height: 1.75rem;
+  min-height: 0;
+  margin: 0;
+  appearance: none;
+  background: none;
+  cursor: pointer;
+}
+
 input::-webkit-slider-runnable-track { height: 20px; background: none; }
 input::-moz-range-track { background: none; }
-input::-webkit-slider-thumb { appearance: none; box-sizing: border-box; width: 10px; height: 20px; margin: 0; border: 2.5px solid var(--tint); border-radius: 4px; background: #fff4; box-shadow: none; }
-input::-moz-range-thumb { box-sizing: border-box; width: 10px; height: 20px; border: 2.5px solid var(--tint); border-radius: 4px; background: #fff4; box-shadow: none; }
 
-.key { display: flex; justify-content: center; gap: 1rem; margin: -0.4rem 0 0; font-size: 0.75rem; color: var(--muted-foreground); }
-.key span::before { content: ""; display: inline-block; width: 1rem; height: 8px; margin-right: 0.35rem; border-radius: 4px; background: var(--prospect); }
+input::-webkit-slider-thumb {
+  appearance: none;
+  box-sizing: border-box;
+  width: 10px;
+  height: 20px;
+  margin: 0;
+  border: 2.5px solid var(--tint);
+  border-radius: 4px;
+  background: #fff4;
+  box-shadow: none;
+}
+
+input::-moz-range-thumb {
+  box-sizing: border-box;
+  width: 10px;
+  height: 20px;
+  border: 2.5px solid var(--tint);
+  border-radius: 4px;
+  background: #fff4;
+  box-shadow: none;
+}
+
+.key {
+  display: flex;
+  justify-content: center;
+  gap: 1rem;
+  margin: -0.4rem 0 0;
+  font-size: 0.75rem;
+  color: var(--muted-foreground);
+}
+
+.key span::before {
+  content: "";
+  display: inline-block;
+  width: 1rem;
+  height: 8px;
+  margin-right: 0.35rem;
+  border-radius: 4px;
+  background: var(--prospect);
+}
 
 /* On a phone or a tall screen, each slider gets a line of its own, and so a finer touch. */
 @media (max-width: 30rem), (min-width: 56rem) and (min-height: 49rem) {

@@ -19,7 +19,16 @@ p, h3 { margin: 0; }
 }
 
 .gauge > svg { display: block; width: 100%; height: 3rem; }
-h3 { display: flex; align-items: center; justify-content: center; gap: 0.2rem; height: 1.1rem; font-size: 0.8rem; }
+
+h3 {
+  display: flex;
+  align-items: center;
+  justify-content: center;
+  gap: 0.2rem;
+  height: 1.1rem;
+  font-size: 0.8rem;
+}
+
 .within { border-color: var(--agreed); background: #eaf6e6; }
 .within h3, .within .gap { color: var(--agreed); }
 .gap { margin-top: 0.2rem; font-size: 0.82rem; font-weight: 700; }

@@ -2,7 +2,14 @@ header { display: flex; flex-wrap: wrap; align-items: center; gap: 0.5rem; }
 h1 { margin: 0; font-size: 1.7rem; font-weight: 700; color: var(--paper); }
 button { color: var(--moonlight); }
 button:hover { background: #fff2; }
-p { flex: 1; margin: 0.3rem 0 0 0.5rem; color: var(--moonlight); font: italic 1rem var(--font-heading); }
+
+p {
+  flex: 1;
+  margin: 0.3rem 0 0 0.5rem;
+  color: var(--moonlight);
+  font: italic 1rem var(--font-heading);
+}
+
 em { color: var(--brass); }
 
 header :global([role=tablist]) { gap: 0.35rem; border: 0; box-shadow: none; overflow: visible; }

@@ -1,4 +1,13 @@
-svg { display: block; width: 100%; color: var(--younger); fill: none; stroke: currentColor; stroke-width: 2.5; rotate: -4deg; }
+svg {
+  display: block;
+  width: 100%;
+  color: var(--younger);
+  fill: none;
+  stroke: currentColor;
+  stroke-width: 2.5;
+  rotate: -4deg;
+}
+
 .assisted { color: var(--older); }
 
 text {

@@ -1,5 +1,17 @@
-.timeline { display: grid; grid-template-columns: auto minmax(0, 1fr); align-items: center; gap: 1.75rem; padding: 0.4rem 4.6% 0; }
-button { width: 7.5rem; height: 3.25rem; font: 700 1.15rem var(--font-heading); box-shadow: 0 3px 0 #6d1612; }
+.timeline {
+  display: grid;
+  grid-template-columns: auto minmax(0, 1fr);
+  align-items: center;
+  gap: 1.75rem;
+  padding: 0.4rem 4.6% 0;
+}
+
+button {
+  width: 7.5rem;
+  height: 3.25rem;
+  font: 700 1.15rem var(--font-heading);
+  box-shadow: 0 3px 0 #6d1612;
+}
 
 svg { overflow: visible; }
 .timeline > svg { width: 100%; height: 86px; }

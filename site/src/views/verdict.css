@@ -1,5 +1,12 @@
 /* It lies over the floor, and lets the pointer through to the arrows. */
-.verdict { position: absolute; inset: 0; display: grid; place-items: center; overflow: clip; pointer-events: none; }
+.verdict {
+  position: absolute;
+  inset: 0;
+  display: grid;
+  place-items: center;
+  overflow: clip;
+  pointer-events: none;
+}
 
 .rubber-stamp {
   display: grid;
@@ -17,6 +24,10 @@
   animation: stamp 0.22s ease-in, clear-away 0.5s 2.8s forwards;
 }
 
-.rubber-stamp strong { font: 700 clamp(1.5rem, 4vw, 2.75rem) var(--font-figures); letter-spacing: 0.1em; text-transform: uppercase; }
+.rubber-stamp strong {
+  font: 700 clamp(1.5rem, 4vw, 2.75rem) var(--font-figures);
+  letter-spacing: 0.1em;
+  text-transform: uppercase;
+}
 
 @keyframes clear-away { to { opacity: 0; } }
