@@ -18,7 +18,11 @@ pub fn arrow_tip(motion: Motion) -> Vector {
 pub fn Handle.position(self, room: Room, plan: Plan) -> Vector {
   match self {
     :throw_arrow => arrow_tip(room.throw(plan))
-    :exit_arrow => arrow_tip(room.exit(plan))
+    :exit_arrow => {
+      // The exit's own velocity is rounded, which at a low speed is enough to shift its angle.
+      velocity = room.outlet.forward.turned(F64(plan.exit_angle) / 10.0) * F64(plan.exit_speed)
+      arrow_tip(Motion { ..room.exit(plan), velocity })
+    }
     :exit_parcel => room.exit(plan).position
   }
 }
