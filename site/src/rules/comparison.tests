@@ -20,3 +20,11 @@ test "the same speed in another direction is another velocity" {
 }
 
 expect gaps(proposed).percent() == 0
+
+test "the mismatch is the largest share of a tolerance, whichever gap that is" {
+  // These gaps are 10%, 20% and 30% of what's allowed.
+  near = Crossing { tick: 53, place: -80, forward: 3060, sideways: 480 }
+  expect gaps(near).percent() == 30
+  expect gaps(Crossing { ..near, place: -180 }).percent() == 40
+  expect gaps(Crossing { ..near, forward: 2850, sideways: 600 }).percent() == 50
+}
