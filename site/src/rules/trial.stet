@@ -1,6 +1,6 @@
 // Runs a plan, and judges whether its loop closes.
 import ./chute { Crossing }
-import ./comparison { Gaps }
+import ./comparison { Gap, Gaps }
 import ./meeting { Meeting }
 import ./plan { Plan }
 import ./room { Room }
@@ -23,8 +23,22 @@ pub spec fn closes_loop(room: Room, plan: Plan) -> Bool {
     and comparison.agree_within(chute.deliver(actual), plan.proposed_exit(), room.tolerance)
 }
 
+// Whether an outcome tells the truth about a plan's run.
+pub spec fn is_outcome_of(outcome: Outcome, room: Room, plan: Plan) -> Bool {
+  run = room.play(plan)
+  match outcome {
+    :jammed => run.is_jammed
+    :missed(_) => not run.is_jammed and entry(room, run) is none
+    :delivered(exit, gaps) => not run.is_jammed
+      and entry(room, run) is some(actual)
+      and exit == chute.deliver(actual)
+      and comparison.are_gaps_between(gaps, exit, plan.proposed_exit(), room.tolerance)
+  }
+}
+
 pub fn Trial.new(room: Room, plan: Plan) -> Trial {
   claim result.outcome.is_closed() == closes_loop(room, plan)
+  claim is_outcome_of(result.outcome, room, plan)
 
   meeting = room.play(plan)
   outcome: Outcome = if entry(room, meeting) is some(actual) {
@@ -55,4 +69,44 @@ pub proof fn less_mismatch_is_progress(a: Outcome, b: Outcome, c: Outcome) {
   claim not has_less_mismatch(a, a)
   claim if has_less_mismatch(a, b) and has_less_mismatch(b, c) { has_less_mismatch(a, c) }
   claim if has_less_mismatch(a, b) and b.is_closed() { a.is_closed() }
+}
+
+// Rule 3's order, best first: deliveries by their mismatch, misses by their width, and then jams.
+spec fn rank(outcome: Outcome) -> (Int, Int) {
+  match outcome {
+    :delivered(_, gaps) => (0, gaps.percent())
+    :missed(centimeters) => (1, centimeters)
+    :jammed => (2, 0)
+  }
+}
+
+pub proof fn outcomes_are_ranked(a: Outcome, b: Outcome) {
+  claim has_less_mismatch(a, b) == (rank(a) < rank(b))
+}
+
+// A parcel that went in still goes in, and the gain is no trick of rounding: every new gap is a
+// smaller share of its tolerance than the worst of the old ones was.
+pub proof fn less_mismatch_is_really_closer(after: Outcome, before: Outcome) {
+  require has_less_mismatch(after, before)
+
+  claim after != :jammed
+  claim if before is :delivered(_, was) {
+    after is :delivered(_, now) and any worst in [was.position, was.velocity, was.time] {
+      every gap in [now.position, now.velocity, now.time] {
+        gap.size * worst.allowed < worst.size * gap.allowed
+      }
+    }
+  }
+
+  if before is :delivered(_, was) and after is :delivered(_, now) {
+    smaller_percent_is_smaller_share(now, was.position)
+    smaller_percent_is_smaller_share(now, was.velocity)
+    smaller_percent_is_smaller_share(now, was.time)
+  }
+}
+
+proof fn smaller_percent_is_smaller_share(gaps: Gaps, other: Gap) {
+  claim every gap in [gaps.position, gaps.velocity, gaps.time] {
+    if gap.percent() < other.percent() { gap.size * other.allowed < other.size * gap.allowed }
+  }
 }
