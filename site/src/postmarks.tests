@@ -21,6 +21,13 @@ test "a closed loop earns a postmark that shows the real times and the real path
   expect tab.texts(css(".room h2")) == ["Express Lane"] and tab.count(role(:dialog)) == 0
 }
 
+test "a mismatch of just 25% is first class, and a little more isn't" {
+  (tick, mismatch, grade) = each((-36, "25%", "★ First class ★"), (-20, "27%", "Second class"))
+  tab = open_tab("/")
+  mail_with_exit_at(tab, tick)
+  expect tab.texts(css(".mismatch, .grade")) == [mismatch, grade]
+}
+
 test "the album keeps one postmark for a round, which is its best" {
   tab = open_tab("/")
   for tick in [-8, -28, -8] {

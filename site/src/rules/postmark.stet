@@ -19,6 +19,13 @@ pub type Postmark {
   claim @posted_tick - @delivered_tick == chute.delay_ticks
   claim @percent <= 100
 
+  // Its two times and its mismatch are those of its own plan's run.
+  claim trial.entry(@round.puzzle.room, @round.puzzle.room.play(@attempt.plan)) is some(actual)
+    and @posted_tick == actual.tick
+  claim Trial(@round.puzzle.room, @attempt.plan).outcome is :delivered(exit, gaps)
+    and @delivered_tick == exit.tick
+    and @percent == gaps.percent()
+
 pub fn award(round: Round, attempt: Attempt) -> Postmark? {
   claim (result is not none) == closes_loop(round.puzzle.room, attempt.plan)
   claim if result is some(postmark) { postmark.round == round and postmark.attempt == attempt }
@@ -34,7 +41,13 @@ pub fn award(round: Round, attempt: Attempt) -> Postmark? {
   }
 }
 
-pub fn Postmark.is_first_class(self) -> Bool { @percent <= first_class_percent }
+pub fn Postmark.is_first_class(self) -> Bool {
+  // No gap in its run is more than a quarter of what's allowed.
+  claim Trial(@round.puzzle.room, @attempt.plan).outcome is :delivered(_, gaps)
+    and result == [gaps.position, gaps.velocity, gaps.time].all(gap => gap.size <= gap.allowed / 4)
+
+  @percent <= first_class_percent
+}
 
 // A loop that was closed by hand beats any that was assisted. After that, the closer one wins.
 pub fn Postmark.beats(self, other: Postmark) -> Bool {
