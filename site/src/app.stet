@@ -3,6 +3,7 @@ import widgets/tabs
 import widgets/tooltips
 import ./commands
 import ./game
+import ./saved
 import ./views/album { Album }
 import ./views/award { Award }
 import ./views/clerk { ClerksNote }
@@ -14,6 +15,9 @@ import ./views/stage { Stage }
 import ./views/timeline { Timeline }
 import ./views/toolbar { Toolbar }
 import ./views/verdict { Verdict }
+
+// What's saved changes only in these two ways, neither of which can lose a postmark.
+claim never uses Storage.set except [saved.keep_draft, saved.collect]
 
 view Page() {
   <main class="light" on.keydown={commands.press(event)}>

@@ -11,8 +11,26 @@ pub type Progress {
   drafts: Map<Round, Attempt> = Map(),
   best: Map<Round, Attempt> = Map(),
 }
+  // No change loses a postmark, or swaps it for a worse one.
+  claim every method {
+    every round: Round {
+      if (old self).postmark(round) is some(held) and @postmark(round) returns kept {
+        is_as_good(kept, held)
+      }
+    }
+  }
 
 pub Progress is Json
+
+// Red ink is better than blue, and in the same ink a closer loop is better.
+spec fn is_as_good(kept: Postmark?, other: Postmark) -> Bool {
+  postmark = kept else return false
+  if postmark.attempt.is_assisted == other.attempt.is_assisted {
+    postmark.percent <= other.percent
+  } else {
+    other.attempt.is_assisted
+  }
+}
 
 pub fn Progress.new() -> Progress { Progress {} }
 
@@ -21,13 +39,28 @@ pub fn Progress.draft(self, round: Round) -> Attempt {
 }
 
 pub fn Progress.keep_draft(edit self, round: Round, attempt: Attempt) {
+  claim @round == round and @draft(round) == attempt
+  claim every other: Round { other == round or @draft(other) == (old self).draft(other) }
+  claim identical(@best, old @best)
+
   @round = round
   @drafts[round] = attempt
 }
 
-pub fn Progress.postmark(self, round: Round) -> Postmark? { award(round, try @best.get(round)) }
+pub fn Progress.postmark(self, round: Round) -> Postmark? {
+  claim if result is some(postmark) { postmark.round == round }
+
+  award(round, try @best.get(round))
+}
 
 pub fn Progress.collect(edit self, earned: Postmark) {
+  // The album ends up with this postmark or one that's as good, and gains no other.
+  claim if @postmark(earned.round) returns kept { is_as_good(kept, earned) }
+  claim every round: Round {
+    @best.get(round) == (old @best).get(round)
+      or (round == earned.round and @best.get(round) == earned.attempt)
+  }
+
   if @postmark(earned.round) is some(held) and not earned.beats(held) { return }
   @best[earned.round] = earned.attempt
 }
