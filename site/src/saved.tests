@@ -1,4 +1,4 @@
-import test_tabs { css, open_blank_tab, open_tab }
+import test_tabs { css, open_blank_tab, open_tab, role }
 import ./steps { mail_with_exit_at }
 
 with test_tabs
@@ -34,6 +34,31 @@ test "playing in a second tab doesn't lose the first one's postmark" {
   second.type("Exit time", "34")
   first.reload()
   expect first.count(done) == 1 and second.count(done) == 1
+}
+
+// A tab saves at every move of a drag, and nothing stops two tabs from saving at the same moment.
+test "a postmark outlasts a save from a tab that hadn't heard of it yet" {
+  tab = open_tab("/")
+
+  // The other tab knows of no postmark, or of a worse one.
+  mail_with_exit_at(tab, each(40, -8))
+  tab.press("escape")
+  stale = tab.stored(:local, "progress") else panic("nothing was saved")
+  mail_with_exit_at(tab, -28)
+  tab.store(:local, "progress", stale)
+  tab.reload()
+  tab.click("Postmarks 1/7")
+  expect tab.texts(css(".grade")) == ["★ First class ★"]
+}
+
+test "a postmark that couldn't be saved outlasts another tab's save, and the player is warned" {
+  (first, second) = (open_tab("/"), open_tab("/"))
+  first.set_storage_full(true)
+  mail_with_exit_at(first, -28)
+  first.set_storage_full(false)
+  second.type("Exit time", "34")
+  expect first.count(done) == 1
+  expect first.has_text(role(:alert), "couldn't be saved")
 }
 
 test "the page starts afresh if what's saved can't be read" {
