@@ -3,6 +3,7 @@ import widgets/tabs
 import widgets/tooltips
 import ./commands
 import ./game
+import ./rules/desk { Desk }
 import ./saved
 import ./views/album { Album }
 import ./views/award { Award }
@@ -18,6 +19,9 @@ import ./views/verdict { Verdict }
 
 // What's saved changes only in these two ways, neither of which can lose a postmark.
 claim never uses Storage.set except [saved.keep_draft, saved.collect]
+
+// Only Undo and Redo can put back a plan along with a mark of their own.
+claim never uses Desk.restore except [game.step_back, game.step_forward]
 
 view Page() {
   <main class="light" on.keydown={commands.press(event)}>

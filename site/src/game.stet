@@ -37,23 +37,19 @@ pub fn open(round: Round) {
   resume_planning()
 }
 
+// Any change calls back a parcel that's on its way, so a verdict is always about the plan that
+// shows.
 pub fn resume_planning() {
   end_gesture()
   @phase = :planning
-}
-
-// Any change calls back a parcel that's on its way, so a verdict is always about the plan that
-// shows.
-fn revise(attempt: Attempt) {
-  @desk.revise(attempt)
-  resume_planning()
 }
 
 // All the adjustments up to the next `end_gesture` are undone together.
 pub fn adjust(plan: Plan) {
   if plan == @plan { return }
   if not @is_mid_gesture { @history.record(@desk.attempt) }
-  revise(Attempt { ..@desk.attempt, plan })
+  @desk.adjust(plan)
+  resume_planning()
   @is_mid_gesture = true
 }
 
@@ -61,17 +57,23 @@ pub fn end_gesture() { @is_mid_gesture = false }
 
 pub fn start_over() {
   if @desk.attempt != first_attempt(@round) { @history.record(@desk.attempt) }
-  revise(first_attempt(@round))
+  @desk.start_over()
+  resume_planning()
 }
 
 pub fn step_back() {
   var attempt = copy @desk.attempt
-  if @history.undo(edit attempt) { revise(attempt) }
+  if @history.undo(edit attempt) { restore(attempt) }
 }
 
 pub fn step_forward() {
   var attempt = copy @desk.attempt
-  if @history.redo(edit attempt) { revise(attempt) }
+  if @history.redo(edit attempt) { restore(attempt) }
+}
+
+fn restore(attempt: Attempt) {
+  @desk.restore(attempt)
+  resume_planning()
 }
 
 pub fn ask_clerk() {

@@ -21,19 +21,57 @@ pub type Desk {
     assist.is_improvement(offer, @round.puzzle.room, @attempt.plan)
   }
 
+  // Only advice marks a plan as assisted, and the mark stays until the player goes back or starts
+  // over.
+  claim every method except [take_advice, restore] {
+    if @attempt.is_assisted { (old @attempt).is_assisted }
+  }
+  claim every method except [start_over, restore] {
+    if (old @attempt).is_assisted { @attempt.is_assisted }
+  }
+
 pub fn Desk.new(round: Round, attempt: Attempt) -> Desk {
+  claim result.round == round and result.attempt == attempt
+
   Desk { round, attempt, advice: :not_asked }
 }
 
 pub fn first_attempt(round: Round) -> Attempt { Attempt { plan: round.puzzle.first_plan } }
 
-pub fn Desk.revise(edit self, attempt: Attempt) {
+pub fn Desk.adjust(edit self, plan: Plan) {
+  claim @attempt.plan == plan
+
+  @attempt.plan = plan
+  @advice = :not_asked
+}
+
+pub fn Desk.start_over(edit self) {
+  // The advice goes along with the mark.
+  claim @attempt.plan == @round.puzzle.first_plan and not @attempt.is_assisted
+
+  @attempt = first_attempt(@round)
+  @advice = :not_asked
+}
+
+// Brings back an attempt for Undo or Redo, with the mark that it had.
+pub fn Desk.restore(edit self, attempt: Attempt) {
+  claim @attempt == attempt
+
   @attempt = attempt
   @advice = :not_asked
 }
 
 pub fn Desk.ask_clerk(edit self) {
   claim @attempt == old @attempt
+
+  // The clerk never gives up while the loop that it knows would be better.
+  spec room = (old @round).puzzle.room
+  claim if has_less_mismatch(
+    Trial(room, @round.puzzle.known_loop).outcome,
+    Trial(room, @attempt.plan).outcome,
+  ) {
+    @advice is :offered(_)
+  }
 
   puzzle = @round.puzzle
   @advice = match assist.suggest(puzzle.room, @attempt.plan, puzzle.known_loop) {
@@ -51,8 +89,16 @@ pub fn Desk.take_advice(edit self) {
 
   claim if before.is_closed() { Trial(@round.puzzle.room, @attempt.plan).outcome.is_closed() }
 
+  // The player gets just the plan that was offered, marked as assisted.
+  claim if (old @advice) is :offered(taken) {
+    @attempt.plan == taken.plan and @attempt.is_assisted
+  } else {
+    @attempt == old @attempt
+  }
+
   :offered(offer) = @advice else return
-  @revise(Attempt { plan: offer.plan, is_assisted: true })
+  @attempt = Attempt { plan: offer.plan, is_assisted: true }
+  @advice = :not_asked
 }
 
 pub fn Desk.decline_advice(edit self) { @advice = :not_asked }
