@@ -72,6 +72,8 @@ pub fn Plan.turned(self, dial: Dial, value: Int) -> Plan {
 pub fn Plan.nudged(self, dial: Dial, steps: Int) -> Plan { @turned(dial, @get(dial) + steps) }
 
 pub fn Plan.proposed_exit(self) -> Crossing {
+  claim result.tick == @exit_tick and result.place == 10 * @exit_place
+
   velocity = Vector(F64(@exit_speed), 0.0).turned(F64(@exit_angle) / 10.0)
   Crossing {
     tick: @exit_tick,
