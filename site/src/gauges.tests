@@ -1,4 +1,4 @@
-import test_tabs { css, open_tab }
+import test_tabs { css, open_tab, role }
 import ./steps { plan_square_hit }
 
 with test_tabs
@@ -59,6 +59,13 @@ test "a near miss is given as the space between the parcels" {
 
 test "each round shows its own tolerance" {
   tab = open_tab("/")
-  tab.click("Round 7")
-  expect tab.texts(css(".allowed")) == ["0.10 s allowed", "20.0 cm allowed", "40.0 cm/s allowed"]
+  lenient: List<Text> = ["0.20 s allowed", "35.0 cm allowed", "80.0 cm/s allowed"]
+  standard: List<Text> = ["0.15 s allowed", "25.0 cm allowed", "60.0 cm/s allowed"]
+  strict: List<Text> = ["0.10 s allowed", "20.0 cm allowed", "40.0 cm/s allowed"]
+  rounds: List<List<Text>> = [lenient, lenient, lenient, standard, standard, standard, strict]
+  expect tab.count(role(:tab)) == rounds.size
+  for i, allowed in rounds {
+    tab.click("Round {i + 1}")
+    expect tab.texts(css(".allowed")) == allowed
+  }
 }
