@@ -22,6 +22,26 @@ test "a tab opens its round" {
   expect tab.count(css(".near-miss")) == 1 and tab.count(css(".bump")) == 0
 }
 
+test "each round's mouths are drawn where they really are, and as wide" {
+  mouths = [
+    ("translate(450 0) rotate(90)", "translate(0 360) rotate(0)"),
+    ("translate(900 170) rotate(180)", "translate(0 370) rotate(0)"),
+    ("translate(0 410) rotate(0)", "translate(900 150) rotate(180)"),
+    ("translate(900 310) rotate(180)", "translate(170 0) rotate(90)"),
+    ("translate(700 0) rotate(90)", "translate(300 0) rotate(90)"),
+    ("translate(0 240) rotate(0)", "translate(680 540) rotate(-90)"),
+    ("translate(0 410) rotate(0)", "translate(0 130) rotate(0)"),
+  ]
+
+  tab = open_tab("/")
+  for i, (inlet, outlet) in mouths {
+    tab.click("Round {i + 1}")
+    expect tab.attribute(css(".inlet"), "transform") == some(inlet)
+    expect tab.attribute(css(".outlet"), "transform") == some(outlet)
+    expect tab.attribute(css(".inlet .lip"), "d") == some("M-4 -90 V90")
+  }
+}
+
 test "a round can be won from the keyboard" {
   tab = open_tab("/")
   tab.press("a")
