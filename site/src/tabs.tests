@@ -1,5 +1,6 @@
 // The page in two tabs at once.
-import test_tabs { open_tab }
+import random
+import test_tabs { BrowserTab, css, open_tab }
 
 with test_tabs
 
@@ -21,4 +22,60 @@ test "Undo doesn't erase another tab's work" {
   left_open.press("ctrl+z")
   left_open.reload()
   expect left_open.value("Exit time") == "-28"
+}
+
+type Step = faster | much_faster | undo | switch
+
+// What one tab has open, and the throw speeds that its Undo would bring back.
+data Seat { round: Int = 0, earlier_speeds: List<Int> = [] }
+
+// A round has one throw speed, whichever tab it's seen in.
+data Model { speeds: List<Int> = [404, 330], seats: List<Seat> = [Seat {}, Seat {}] }
+
+fn Model.set_speed(edit self, seat: Int, speed: Int) {
+  round = @seats[seat].round
+  @speeds[round] = speed
+  if @seats[1 - seat].round == round { @seats[1 - seat].earlier_speeds.clear() }
+}
+
+fn open_round(tab: BrowserTab, index: Int) { tab.click(css("[role=tab]:nth-of-type({index + 1})")) }
+
+fn take_step(tab: BrowserTab, edit model: Model, seat: Int, step: Step) {
+  round = model.seats[seat].round
+  speed = model.speeds[round]
+  match step {
+    :faster | :much_faster => {
+      if step == :faster {
+        tab.click("Throw speed up")
+      } else {
+        tab.type("Throw speed", "{speed + 9}")
+      }
+
+      model.seats[seat].earlier_speeds.push(speed)
+      model.set_speed(seat, if step == :faster { speed + 1 } else { speed + 9 })
+    }
+    :undo => {
+      tab.press("ctrl+z")
+      if model.seats[seat].earlier_speeds.pop() is some(earlier) { model.set_speed(seat, earlier) }
+    }
+    :switch => {
+      open_round(tab, 1 - round)
+      model.seats[seat] = Seat { round: 1 - round }
+    }
+  }
+}
+
+test "whatever two tabs do, each shows its round's newest plan and can undo only its own changes" {
+  set_time_limit(3m)
+  var rng = random.new(each(1..=3))
+  tabs = [open_tab("/"), open_tab("/")]
+  var model = Model {}
+  for _ in 0..20 {
+    acting = rng.below(2)
+    take_step(tabs[acting], edit model, acting, Step.all[rng.below(Step.all.size)])
+    for i, seat in model.seats {
+      expect tabs[i].value("Throw speed") == "{model.speeds[seat.round]}"
+      expect tabs[i].is_disabled("Undo") == seat.earlier_speeds.is_empty()
+    }
+  }
 }
