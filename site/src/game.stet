@@ -30,8 +30,19 @@ task save_draft {
   saved.keep_draft(@round, @desk.attempt)
 }
 
+// This tab's own changes have just been saved, so a draft that differs was made in another. If this
+// tab kept its older plan, or its steps to undo, its next save would erase that work.
+task follow_other_tabs {
+  restart on saved.progress.draft(@round)
+
+  if saved.progress.draft(@round) != @desk.attempt { load(@round) }
+}
+
 pub fn open(round: Round) {
-  if round == @round { return }
+  if round != @round { load(round) }
+}
+
+fn load(round: Round) {
   @desk = Desk(round, saved.progress.draft(round))
   @history.clear()
   resume_planning()
