@@ -1,6 +1,7 @@
 // The page in two tabs at once.
 import random
 import test_tabs { BrowserTab, css, open_tab }
+import ./steps { mail_with_exit_at }
 
 with test_tabs
 
@@ -78,4 +79,15 @@ test "whatever two tabs do, each shows its round's newest plan and can undo only
       expect tabs[i].is_disabled("Undo") == seat.earlier_speeds.is_empty()
     }
   }
+}
+
+test "a postmark that couldn't be saved is saved once there's room, though another tab saved first" {
+  (first, second) = (open_tab("/"), open_tab("/"))
+  first.set_storage_full(true)
+  mail_with_exit_at(first, -28)
+  first.set_storage_full(false)
+  second.click("Round 3")
+  first.click("Next round")
+  first.reload()
+  expect first.is_visible("Postmarks 1/7")
 }
