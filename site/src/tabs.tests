@@ -1,6 +1,6 @@
 // The page in two tabs at once.
 import random
-import test_tabs { BrowserTab, css, open_tab }
+import test_tabs { BrowserTab, css, open_tab, role }
 import ./steps { mail_with_exit_at }
 
 with test_tabs
@@ -90,4 +90,57 @@ test "a postmark that couldn't be saved is saved once there's room, though anoth
   first.click("Next round")
   first.reload()
   expect first.is_visible("Postmarks 1/7")
+}
+
+// Each tab has a round of its own, whose loop stays closed through these few nudges.
+test "whichever saves fail, all that two tabs made is kept once each has saved again" {
+  set_time_limit(3m)
+  var rng = random.new(each(1..=4))
+  tabs = [open_tab("/"), open_tab("/")]
+  tabs[0].type("Exit time", "-28")
+  open_round(tabs[1], 1)
+  tabs[1].type("Throw angle", "33")
+  tabs[1].type("Throw speed", "184")
+
+  var exit_speeds = [382, 430]
+  var is_postmarked = [false, false]
+  for _ in 0..8 {
+    (acting, is_full) = (rng.below(2), rng.below(2) == 0)
+    for tab in tabs { tab.set_storage_full(is_full) }
+    if rng.below(3) == 0 {
+      for button in ["Mail it", "Skip", "Keep tuning"] { tabs[acting].click(button) }
+      is_postmarked[acting] = true
+    } else {
+      tabs[acting].click("Exit speed up")
+      exit_speeds[acting] += 1
+    }
+  }
+
+  // They swap rounds, which is a save that changes no plan.
+  for tab in tabs { tab.set_storage_full(false) }
+  for i, tab in tabs { open_round(tab, 1 - i) }
+  for i, tab in tabs {
+    expect not tab.has_text(css("body"), "couldn't be saved")
+    expect tab.value("Exit speed") == "{exit_speeds[1 - i]}"
+  }
+
+  for tab in tabs { tab.close() }
+  next_visit = open_tab("/")
+  expect next_visit.is_visible("Postmarks {is_postmarked.count(it => it)}/7")
+  for round, speed in exit_speeds {
+    open_round(next_visit, round)
+    expect next_visit.value("Exit speed") == "{speed}"
+  }
+}
+
+test "a tab that's catching up doesn't erase what another version of the page saved" {
+  newer = each(`{"round":"attic"}`, `{"round":"forwarding","drafts":[],"best":[],"medals":3}`)
+  tab = open_tab("/")
+  tab.set_storage_full(true)
+  tab.type("Exit time", "1")
+  tab.set_storage_full(false)
+  tab.store(:local, "progress", newer)
+  tab.type("Exit time", "2")
+  expect tab.stored(:local, "progress") == some(newer)
+  expect tab.has_text(role(:alert), "couldn't be saved")
 }
