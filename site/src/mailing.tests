@@ -1,5 +1,5 @@
 import test_tabs { becomes_true, css, open_tab, wait }
-import ./steps { plan_square_hit }
+import ./steps { mail_with_exit_at, plan_square_hit }
 
 with test_tabs
 
@@ -62,4 +62,17 @@ test "a double click mails the parcel, and doesn't skip its journey" {
   tab = open_tab("/")
   tab.double_click("Mail it")
   expect tab.is_visible("Skip")
+}
+
+test "the latest exit on the dial is allowed to be late, like any other" {
+  tab = open_tab("/")
+  tab.click("Round 3")
+  tab.type("Throw angle", "21")
+  tab.type("Throw speed", "112")
+  tab.type("Exit position", "33")
+  tab.type("Exit angle", "-120")
+  tab.type("Exit speed", "411")
+  mail_with_exit_at(tab, 300)
+  expect tab.texts(css(".summary")) == ["Entry and exit agree. Mail it!"]
+  expect tab.has_text(css(".receipt"), "It went in at 5.")
 }
