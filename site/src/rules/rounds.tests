@@ -1,4 +1,7 @@
 import ./assist
+import ./chute { Crossing }
+import ./meeting { Meeting }
+import ./motion { Motion }
 import ./plan { Dial }
 import ./track
 import ./trial { Trial }
@@ -49,5 +52,18 @@ test "the first three rounds can be won with just the dials that their hints nam
     var plan = round.puzzle.first_plan
     for dial in dials { plan = plan.turned(dial, round.puzzle.known_loop.get(dial)) }
     expect Trial(round.puzzle.room, plan).outcome.is_closed()
+  }
+}
+
+test "a run lasts long enough to read any entry that's in time for an exit on the dial" {
+  room = each(Round.all).puzzle.room
+  allowed = room.tolerance.time
+  for tick in (Dial.exit_tick.low - allowed)..=(Dial.exit_tick.high + allowed) {
+    due = chute.entry_for(Crossing { tick, place: 0, forward: 1000, sideways: 0 })
+
+    // This is as late as a parcel can be, and still be read as that tick.
+    arrival = Motion { ..room.inlet.motion(due), time: chute.seconds(due.tick) + 0.0049 }
+    path = track.slide(arrival.at(arrival.time - 0.1), room.bumpers)
+    expect trial.entry(room, Meeting { younger: path, older: path }) == some(due)
   }
 }
