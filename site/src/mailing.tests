@@ -5,16 +5,16 @@ with test_tabs
 
 const stamp = css(".rubber-stamp strong")
 
-// The chart runs from -2 s to 5 s, so 0 s is 28.57% of the way across.
+// The chart runs from -2 s to 6 s, so 0 s is 25% of the way across.
 test "the timeline jumps back two seconds from the entry" {
   tab = plan_square_hit()
-  expect tab.attribute(css(".span.younger line"), "x1") == some("28.57%")
-  expect tab.attribute(css(".span.younger line"), "x2") == some("57.84%")
-  expect tab.attribute(css(".knock"), "x1") == some("42.86%")
-  expect tab.attribute(css(".jump .back"), "x1") == some("57.84%")
-  expect tab.attribute(css(".jump .back"), "x2") == some("29.29%")
+  expect tab.attribute(css(".span.younger line"), "x1") == some("25%")
+  expect tab.attribute(css(".span.younger line"), "x2") == some("50.61%")
+  expect tab.attribute(css(".knock"), "x1") == some("37.5%")
+  expect tab.attribute(css(".jump .back"), "x1") == some("50.61%")
+  expect tab.attribute(css(".jump .back"), "x2") == some("25.62%")
   tab.type("Exit time", "150")
-  expect tab.attribute(css(".span.older line"), "x1") == some("50%")
+  expect tab.attribute(css(".span.older line"), "x1") == some("43.75%")
   expect tab.count(css(".jump")) == 0
 }
 

@@ -58,7 +58,7 @@ test "energy is kept, and the parcels never overlap" (aim: i8, answer: i8, speed
   after = energy(meeting.younger.end()) + energy(meeting.older.end())
   expect after.is_near(energy(younger) + energy(older), 1e-3)
 
-  for tick in 0..=500 {
+  for tick in 0..=600 {
     time = F64(tick) / 100.0
     if meeting.younger.covers(time) and meeting.older.covers(time) {
       expect meeting.pose(time).clearance() > -1e-6

@@ -61,9 +61,9 @@ test "on each side, a parcel goes in just inside either end of the mouth, and no
 
 test "a parcel that's a hair short of the mouth at closing time hasn't gone in" {
   side = each(Side.all)
-  (time, goes_in) = each((4.99999, true), (5.00001, false))
+  (time, goes_in) = each((5.99999, true), (6.00001, false))
   crossing = Motion { time, position: edge_point(side, 200.0), velocity: outward(side) }
-  path = track.slide(crossing.at(4.9), [])
+  path = track.slide(crossing.at(5.9), [])
   room = Room { ..corridor, inlet: chute.inlet(side, 200.0) }
   expect (trial.entry(room, Meeting { younger: path, older: path }) is not none) == goes_in
 }

@@ -34,7 +34,7 @@ fn step_through(room: Room, plan: Plan) -> Motion {
   var younger = Disc { position: throw.position, velocity: throw.velocity }
   var older = Disc { position: exit.position, velocity: exit.velocity }
   var time = min(0.0, exit.time)
-  while time < 5.0 and younger.is_on_floor() {
+  while time < 6.0 and younger.is_on_floor() {
     (is_thrown, is_out) = (time >= 0.0, time >= exit.time and older.is_on_floor())
     if is_thrown { younger.advance(room.bumpers) }
     if is_out { older.advance(room.bumpers) }

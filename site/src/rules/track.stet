@@ -3,8 +3,10 @@ import ./floor { Bumper }
 import ./motion { Motion }
 import ./vector { Vector }
 
-// A run is called off this many seconds after the throw.
-pub const closing_time = 5.0
+// A run is called off this many seconds after the throw. The latest exit on the dial is due to go
+// in at five, and has to have its tolerance beyond that.
+pub const closing_second = 6
+const closing_time = F64(closing_second)
 
 // Each of the `turns` is a knock, and replaces the motion before it.
 pub data Track { start: Motion, turns: List<Motion> = [], end_time: F64 }

@@ -16,8 +16,8 @@ test "a parcel slides straight off the edge" {
 }
 
 test "a slow parcel is still on the floor at closing time" {
-  expect slide_from(100.0, 50.0, Vector(60.0, 0.0)).end().position == Vector(400.0, 50.0)
-  expect slide_from(100.0, 50.0, Vector {}).end_time == 5.0
+  expect slide_from(100.0, 50.0, Vector(60.0, 0.0)).end().position == Vector(460.0, 50.0)
+  expect slide_from(100.0, 50.0, Vector {}).end_time == 6.0
 }
 
 test "either flank of a rail is a mirror" {

@@ -23,7 +23,7 @@ test "a parcel that leaves the floor beside the mouth has missed" {
 }
 
 test "a parcel that's still on its way at closing time has missed" {
-  expect outcome_of(Plan { ..perfect, speed: 100, exit_speed: 60 }) == :missed(40)
+  expect outcome_of(Plan { ..perfect, speed: 80, exit_speed: 60 }) == :missed(60)
 }
 
 test "a jam is never a delivery, though the parcel was heading for the chute" {

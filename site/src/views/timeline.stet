@@ -2,11 +2,11 @@
 import icons { Icon }
 import ../game
 import ../rules/chute
-import ../rules/track { Track }
+import ../rules/track { Track, closing_second }
 import ./parcel { Age }
 
 const first_second = -2
-const last_second = 5
+const last_second = closing_second
 
 pub view Timeline() {
   <div class="timeline">
