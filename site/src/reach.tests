@@ -17,3 +17,17 @@ test "a phone on its side can be scrolled past the floor" {
   tab.finger_up()
   expect tab.bounding_box(stage).y < before - 100.0
 }
+
+// A finger on the floor drags, and never scrolls.
+test "on any screen the whole floor fits, and leaves a fifth of the width or height to scroll by" {
+  set_time_limit(2m)
+  tab = open_tab("/")
+  for width in [320, 390, 568, 667, 768, 844, 896, 897, 1024, 1366, 1920] {
+    for height in [280, 320, 390, 568, 700, 800, 900, 1080] {
+      tab.resize(width, height)
+      floor = tab.bounding_box(stage)
+      shares = [floor.width / F64(width), floor.height / F64(height)]
+      expect shares.all(share => share <= 1.0) and shares.any(share => share <= 0.8)
+    }
+  }
+}
