@@ -61,7 +61,8 @@ main {
 .room h2 { flex: none; margin: 0; font: 700 1.35rem var(--font-heading); color: var(--brass); }
 .room hgroup p { margin: 0; font-size: 0.95rem; line-height: 1.35; color: var(--moonlight); }
 
-.scene { position: relative; }
+/* A finger on the floor can't scroll the page, so the floor never fills the screen. */
+.scene { position: relative; max-width: calc(78svh * 1040 / 680); margin-inline: auto; }
 
 /* Paper with the striped edge of an airmail envelope. */
 .airmail {
