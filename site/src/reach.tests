@@ -1,5 +1,5 @@
 // Whether a player who has no mouse can get to everything.
-import test_tabs { css, open_tab }
+import test_tabs { css, open_tab, role, wait }
 
 with test_tabs
 
@@ -30,4 +30,13 @@ test "on any screen the whole floor fits, and leaves a fifth of the width or hei
       expect shares.all(share => share <= 1.0) and shares.any(share => share <= 0.8)
     }
   }
+}
+
+test "the keyboard can find out what the mismatch means" {
+  tab = open_tab("/")
+  tab.focus("Exit speed up")
+  tab.press("tab")
+  wait(1s)
+  expect tab.texts(role(:tooltip))
+    == ["The worst gap, as a share of what’s allowed. The loop closes at 100% or less."]
 }
