@@ -40,3 +40,19 @@ test "the keyboard can find out what the mismatch means" {
   expect tab.texts(role(:tooltip))
     == ["The worst gap, as a share of what’s allowed. The loop closes at 100% or less."]
 }
+
+test "every tooltip is on something that the keyboard gets to" {
+  set_time_limit(2m)
+  tab = open_tab("/")
+
+  // This leaves Undo, Redo and an offer all there to be pressed.
+  for button in ["Exit time up", "Exit time up", "Undo", "Assist"] { tab.click(button) }
+  tab.focus("Round 1")
+  var reached = 0
+  while not tab.is_focused("No thanks") {
+    tab.press("tab")
+    reached += tab.count(css("[data-tip]:focus"))
+  }
+
+  expect reached == tab.count(css("[data-tip], [title]"))
+}
