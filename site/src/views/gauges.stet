@@ -30,6 +30,7 @@ pub view Gauges() {
       <span class="younger">"Actual entry − 2 s"</span>
       <span
         class="end"
+        tabindex="0"
         data-tip="The worst gap, as a share of what’s allowed. The loop closes at 100% or less."
       >
         "Mismatch " <strong class="mismatch">{wording.mismatch(@outcome)}</strong>
