@@ -4,6 +4,7 @@ import widgets/tooltips
 import ./commands
 import ./game
 import ./rules/desk { Desk }
+import ./rules/progress { Progress }
 import ./saved
 import ./views/album { Album }
 import ./views/award { Award }
@@ -17,11 +18,14 @@ import ./views/timeline { Timeline }
 import ./views/toolbar { Toolbar }
 import ./views/verdict { Verdict }
 
-// What's saved changes only in these two ways, neither of which can lose a postmark.
+// What's saved changes only in these two ways.
 claim never uses Storage.set except [saved.keep_draft, saved.collect]
 
 // Only Undo and Redo can put back a plan along with a mark of their own.
 claim never uses Desk.restore except [game.step_back, game.step_forward]
+
+// A new desk has a saved plan and its mark, so making one is no way to shed the mark.
+claim never uses Desk.new except [Progress.desk]
 
 view Page() {
   <main class="light" on.keydown={commands.press(event)}>

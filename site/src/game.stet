@@ -1,6 +1,6 @@
 // The round that's being played, the player's plan for it, and whether that has been mailed.
 import extra/undo { History }
-import ./rules/desk { Attempt, Desk, first_attempt }
+import ./rules/desk { Attempt, first_attempt }
 import ./rules/plan { Plan }
 import ./rules/playback
 import ./rules/postmark { award }
@@ -10,7 +10,7 @@ import ./saved
 
 pub type Phase = planning | mailing | judged
 
-var desk = Desk(saved.progress.round, saved.progress.draft(saved.progress.round))
+var desk = saved.progress.desk(saved.progress.round)
 pub var history = History<Attempt>.new()
 pub var phase = Phase.planning
 var is_mid_gesture = false
@@ -43,7 +43,7 @@ pub fn open(round: Round) {
 }
 
 fn load(round: Round) {
-  @desk = Desk(round, saved.progress.draft(round))
+  @desk = saved.progress.desk(round)
   @history.clear()
   resume_planning()
 }

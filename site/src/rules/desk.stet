@@ -21,6 +21,9 @@ pub type Desk {
     assist.is_improvement(offer, @round.puzzle.room, @attempt.plan)
   }
 
+  // A plan is never judged by another round's room or tolerance.
+  claim every method { @round == old @round }
+
   // Only advice marks a plan as assisted, and the mark stays until the player goes back or starts
   // over.
   claim every method except [take_advice, restore] {
@@ -101,4 +104,8 @@ pub fn Desk.take_advice(edit self) {
   @advice = :not_asked
 }
 
-pub fn Desk.decline_advice(edit self) { @advice = :not_asked }
+pub fn Desk.decline_advice(edit self) {
+  claim @attempt == old @attempt
+
+  @advice = :not_asked
+}

@@ -1,6 +1,6 @@
 // What's kept between visits.
 import json { Json }
-import ./desk { Attempt, first_attempt }
+import ./desk { Attempt, Desk, first_attempt }
 import ./postmark { Postmark, award }
 import ./rounds { Round }
 
@@ -38,6 +38,12 @@ pub fn Progress.draft(self, round: Round) -> Attempt {
   @drafts.get(round) else first_attempt(round)
 }
 
+pub fn Progress.desk(self, round: Round) -> Desk {
+  claim result.round == round and result.attempt == @draft(round)
+
+  Desk(round, @draft(round))
+}
+
 pub fn Progress.keep_draft(edit self, round: Round, attempt: Attempt) {
   claim @round == round and @draft(round) == attempt
   claim every other: Round { other == round or @draft(other) == (old self).draft(other) }
@@ -60,6 +66,8 @@ pub fn Progress.collect(edit self, earned: Postmark) {
     @best.get(round) == (old @best).get(round)
       or (round == earned.round and @best.get(round) == earned.attempt)
   }
+
+  claim identical(@drafts, old @drafts) and @round == old @round
 
   if @postmark(earned.round) is some(held) and not earned.beats(held) { return }
   @best[earned.round] = earned.attempt

@@ -40,6 +40,9 @@ pub fn Trial.new(room: Room, plan: Plan) -> Trial {
   claim result.outcome.is_closed() == closes_loop(room, plan)
   claim is_outcome_of(result.outcome, room, plan)
 
+  // The paths that it hands on to be drawn are those of the run that it judged.
+  claim identical(result.meeting, room.play(plan))
+
   meeting = room.play(plan)
   outcome: Outcome = if entry(room, meeting) is some(actual) {
     exit = chute.deliver(actual)
