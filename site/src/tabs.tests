@@ -25,6 +25,14 @@ test "Undo doesn't erase another tab's work" {
   expect left_open.value("Exit time") == "-28"
 }
 
+test "a tab keeps its open plan when what's saved is cleared, spoiled or has no plan for it" {
+  damage: List<Text?> = [none, "?", `{"round":"forwarding","drafts":[],"best":[]}`]
+  tab = open_tab("/")
+  tab.type("Exit time", "-28")
+  tab.store(:local, "progress", each(damage))
+  expect tab.value("Exit time") == "-28" and not tab.is_disabled("Undo")
+}
+
 type Step = faster | much_faster | undo | switch
 
 // What one tab has open, and the throw speeds that its Undo would bring back.
