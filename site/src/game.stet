@@ -33,9 +33,9 @@ task save_draft {
 // This tab's own changes have just been saved, so a draft that differs was made in another. If this
 // tab kept its older plan, or its steps to undo, its next save would erase that work.
 task follow_other_tabs {
-  restart on saved.progress.draft(@round)
+  restart on saved.progress.kept_draft(@round)
 
-  if saved.progress.draft(@round) != @desk.attempt { load(@round) }
+  if saved.progress.kept_draft(@round) is some(draft) and draft != @desk.attempt { load(@round) }
 }
 
 pub fn open(round: Round) {

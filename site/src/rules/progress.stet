@@ -34,8 +34,10 @@ spec fn is_as_good(kept: Postmark?, other: Postmark) -> Bool {
 
 pub fn Progress.new() -> Progress { Progress {} }
 
+pub fn Progress.kept_draft(self, round: Round) -> Attempt? { @drafts.get(round) }
+
 pub fn Progress.draft(self, round: Round) -> Attempt {
-  @drafts.get(round) else first_attempt(round)
+  @kept_draft(round) else first_attempt(round)
 }
 
 pub fn Progress.desk(self, round: Round) -> Desk {
