@@ -1,5 +1,5 @@
 import test_tabs { BrowserTab, css, open_blank_tab, open_tab, role }
-import ./steps { mail_with_exit_at }
+import ./steps { mail_with_exit_at, open_saved, saved_attempt, saved_text }
 
 with test_tabs
 
@@ -77,34 +77,19 @@ test "a postmark is kept for this visit even if it can't be saved" {
   expect tab.is_visible("Postmarks 1/7")
 }
 
-fn saved_best(round: Str, dials: [Int], is_assisted: Bool = false) -> Text {
-  names = ["aim", "speed", "exit_tick", "exit_place", "exit_angle", "exit_speed"]
-  plan = List.filled_by(6, i => "\"{names[i]}\":{dials[i]}").join(",")
-  "[\"{round}\",\{\"plan\":\{{plan}\},\"is_assisted\":{is_assisted}\}]"
-}
-
-fn open_album(best: [Text]) -> BrowserTab {
-  tab = open_blank_tab()
-  tab.store(
-    :local,
-    "progress",
-    `{"round":"forwarding","drafts":[],"best":[` + best.join(",") + "]}",
-  )
-  tab.visit("/")
-  tab
-}
+fn open_album(best: [Text]) -> BrowserTab { open_saved(saved_text("forwarding", [], best)) }
 
 // A postmark is earned afresh from its saved plan, so a change to a room or to the physics could
 // take it away. Each of these plans is at the very edge of its tolerance.
 test "an album that's already been saved still has all its postmarks" {
   tab = open_album([
-    saved_best("front_counter", [120, 402, -30, -27, 77, 377]),
-    saved_best("express_lane", [34, 193, 26, -24, -186, 432], is_assisted: true),
-    saved_best("return_to_sender", [101, 161, 171, 46, -229, 433]),
-    saved_best("early_delivery", [7, 278, -58, -1, -5, 495]),
-    saved_best("forwarding", [218, 281, 119, -90, 275, 416]),
-    saved_best("pillar_box", [-300, 150, 44, 7, -7, 474]),
-    saved_best("dead_letters", [282, 454, 28, 36, 117, 386]),
+    saved_attempt("front_counter", [120, 402, -30, -27, 77, 377]),
+    saved_attempt("express_lane", [34, 193, 26, -24, -186, 432], is_assisted: true),
+    saved_attempt("return_to_sender", [101, 161, 171, 46, -229, 433]),
+    saved_attempt("early_delivery", [7, 278, -58, -1, -5, 495]),
+    saved_attempt("forwarding", [218, 281, 119, -90, 275, 416]),
+    saved_attempt("pillar_box", [-300, 150, 44, 7, -7, 474]),
+    saved_attempt("dead_letters", [282, 454, 28, 36, 117, 386]),
   ])
 
   tab.click("Postmarks 7/7")
@@ -113,6 +98,6 @@ test "an album that's already been saved still has all its postmarks" {
 
 test "a loop that's copied to another round in storage is no postmark there" {
   dials = [120, 404, -28, 21, 11, 382]
-  tab = open_album([saved_best("front_counter", dials), saved_best("express_lane", dials)])
+  tab = open_album([saved_attempt("front_counter", dials), saved_attempt("express_lane", dials)])
   expect tab.count(done) == 1 and tab.is_visible("Round 1 (postmarked)")
 }

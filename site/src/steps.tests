@@ -1,5 +1,5 @@
 // Steps that several of the page's tests take.
-import test_tabs { BrowserTab, open_tab }
+import test_tabs { BrowserTab, open_blank_tab, open_tab }
 
 // In Express Lane, this throws straight up from (470, 470) at 150 cm/s, and lets the older self out
 // straight across from (0, 320). At 410 cm/s it hits squarely, a second after the throw. The parcel
@@ -22,4 +22,22 @@ pub fn mail_with_exit_at(tab: BrowserTab, tick: Int) {
   tab.type("Exit time", "{tick}")
   tab.click("Mail it")
   tab.click("Skip")
+}
+
+// A plan or a postmark, as the page saves it.
+pub fn saved_attempt(round: Str, dials: [Int], is_assisted: Bool = false) -> Text {
+  names = ["aim", "speed", "exit_tick", "exit_place", "exit_angle", "exit_speed"]
+  plan = List.filled_by(6, i => "\"{names[i]}\":{dials[i]}").join(",")
+  "[\"{round}\",\{\"plan\":\{{plan}\},\"is_assisted\":{is_assisted}\}]"
+}
+
+pub fn saved_text(round: Str, drafts: [Text], best: [Text]) -> Text {
+  "\{\"round\":\"{round}\",\"drafts\":[{drafts.join(",")}],\"best\":[{best.join(",")}]\}"
+}
+
+pub fn open_saved(text: Str) -> BrowserTab {
+  tab = open_blank_tab()
+  tab.store(:local, "progress", text)
+  tab.visit("/")
+  tab
 }

@@ -1,0 +1,91 @@
+// What the page does when some of what's saved can't be read.
+import test_tabs { BrowserTab, css, open_blank_tab, open_tab, wait }
+import ./steps { open_saved, saved_attempt, saved_text }
+
+with test_tabs
+
+const warning = "Some of your saved progress couldn't be read."
+const title = css(".room h2")
+
+const red = saved_attempt("front_counter", [120, 404, -28, 21, 11, 382])
+const blue = saved_attempt("express_lane", [33, 184, 27, -40, -137, 430], is_assisted: true)
+const too_fast = saved_attempt("return_to_sender", [21, 9999, 300, 33, -120, 411])
+const one_bad_plan = saved_text("forwarding", [too_fast], [red, blue])
+
+// The ink of each postmark in the album, in the order of the rounds.
+fn inks(tab: BrowserTab) -> List<Text> {
+  tab.click("Postmarks {tab.count(css(".done"))}/7")
+  var found = List<Text>()
+  for number in 1..=7 {
+    space = "dialog li:nth-child({number})"
+    if tab.count(css("{space} svg")) == 0 { continue }
+    found.push(if tab.count(css("{space} .assisted")) == 1 { "blue" } else { "red" })
+  }
+
+  tab.press("escape")
+  found
+}
+
+test "a plan that's out of range is dropped, and all else is kept" {
+  tab = open_saved(one_bad_plan)
+  expect tab.texts(title) == ["Forwarding"] and inks(tab) == ["red", "blue"]
+  expect tab.is_visible(warning)
+  tab.click("Round 3")
+  expect tab.texts(css(".setting")) == ["7.6°", "158 cm/s", "1.52 s", "44 cm", "10.0°", "300 cm/s"]
+
+  tab.type("Exit time", "34")
+  tab.reload()
+  expect tab.value("Exit time") == "34" and inks(tab) == ["red", "blue"]
+  expect not tab.is_visible(warning)
+  expect tab.stored(:local, "progress.unread") == some(one_bad_plan)
+}
+
+test "a round that doesn't exist is dropped, both as a postmark and as the open round" {
+  tab = open_saved(saved_text("attic", [], [red, red.replace("front_counter", "attic"), blue]))
+  expect tab.texts(title) == ["Front Counter"] and inks(tab) == ["red", "blue"]
+  expect tab.is_visible(warning)
+}
+
+test "a postmark whose mark of assistance is damaged is dropped, and doesn't turn red" {
+  mark = each(`"is_assisted":"maybe"`, `"is_assisted":maybe`, `"is_assisted":null`, `"is_ass":true`)
+  tab = open_saved(saved_text("forwarding", [], [red, blue.replace(`"is_assisted":true`, mark)]))
+  expect tab.is_visible("Round 1 (postmarked)") and inks(tab) == ["red"]
+  expect tab.texts(title) == ["Forwarding"] and tab.is_visible(warning)
+}
+
+test "if none of it can be read, the page starts afresh and says so" {
+  text = each(`{{{`, "", "null")
+  tab = open_saved(text)
+  expect tab.value("Exit time") == "50" and tab.is_visible("Postmarks 0/7")
+  expect tab.is_visible(warning) and tab.stored(:local, "progress.unread") == some(text)
+}
+
+test "there's no warning if nothing is saved, or if all of it can be read" {
+  expect not open_tab("/").is_visible(warning)
+  tab = open_saved(saved_text("forwarding", [], [red, blue]))
+  expect tab.texts(title) == ["Forwarding"] and inks(tab) == ["red", "blue"]
+  expect not tab.is_visible(warning) and tab.stored(:local, "progress.unread") is none
+}
+
+test "the warning stays until it's dismissed, and doesn't come back" {
+  tab = open_saved(one_bad_plan)
+  tab.type("Exit time", "12")
+  wait(10m)
+  expect tab.is_visible(warning)
+  tab.click("Dismiss")
+  tab.type("Exit time", "34")
+  wait(1s)
+  expect not tab.is_visible(warning)
+}
+
+test "damaged text isn't saved over while there's no room to keep a copy of it" {
+  set_time_limit(2m)
+  damaged = "?".repeat(3000)
+  tab = open_blank_tab()
+  tab.store(:local, "progress", damaged)
+  tab.store(:local, "filler", "x".repeat(5 * 1024 * 1024 - 4500))
+  tab.visit("/")
+  tab.type("Exit time", "12")
+  expect tab.stored(:local, "progress") == some(damaged)
+  expect tab.has_text(css("body"), "couldn't be saved")
+}
