@@ -1,5 +1,10 @@
 // What the page does when some of what's saved can't be read.
+import json
+import random
 import test_tabs { BrowserTab, css, open_blank_tab, open_tab, wait }
+import ./rules/plan { Dial }
+import ./rules/progress { Progress }
+import ./rules/rounds { Round }
 import ./steps { open_saved, saved_attempt, saved_text }
 
 with test_tabs
@@ -88,4 +93,75 @@ test "damaged text isn't saved over while there's no room to keep a copy of it" 
   tab.type("Exit time", "12")
   expect tab.stored(:local, "progress") == some(damaged)
   expect tab.has_text(css("body"), "couldn't be saved")
+}
+
+// Each replaces some text in a plan or a postmark. The second half leave no JSON to parse.
+const injuries: List<(Text, Text)> = [
+  (`"speed":`, `"speed":9`),
+  (`"speed":`, `"speed":-`),
+  (`,"exit_tick"`, `.5,"exit_tick"`),
+  (`"aim"`, `"arm"`),
+  (`["`, `["old_`),
+  (`"is_assisted"`, `"is_insisted"`),
+  (`"is_assisted":`, `"is_assisted":null,"best":`),
+  (`"speed":`, `"speed":x`),
+  (`"aim"`, `"aim`),
+  (`"plan":{`, `"plan":[`),
+  (`"aim":`, `]]`),
+  (`}]`, ""),
+  (`["`, `"`),
+  (`e}]`, `}]`),
+]
+
+// Damages about a third of the pieces, and returns those that it left alone.
+fn injure(edit pieces: List<Text>, edit rng: random.Rng) -> List<Text> {
+  var unhurt = List<Text>()
+  for edit piece in pieces {
+    (from, to) = injuries[rng.below(injuries.size)]
+    if rng.below(3) == 0 { piece = piece.replace(from, to) } else { unhurt.push(piece) }
+  }
+
+  unhurt
+}
+
+test "whichever pieces are damaged, the page goes on as if just those had never been saved" {
+  set_time_limit(3m)
+  var rng = random.new(each(1..=20))
+
+  // Every plan closes its loop, so one that's mistaken for a postmark would earn it.
+  var drafts = List<Text>(), best = List<Text>()
+  for round in Round.all {
+    dials = Dial.all.map(dial => round.puzzle.known_loop.get(dial))
+    if rng.below(4) > 0 {
+      drafts.push(saved_attempt(round.name, dials, rng.below(2) == 0))
+    }
+
+    if rng.below(4) > 0 {
+      best.push(saved_attempt(round.name, dials, rng.below(2) == 0))
+    }
+  }
+
+  whole = saved_text("forwarding", drafts, best)
+  (open, opens) = if rng.below(3) == 0 {
+    ("attic", "front_counter")
+  } else {
+    ("forwarding", "forwarding")
+  }
+
+  expected = json.decode<Progress>(
+    saved_text(opens, injure(edit drafts, edit rng), injure(edit best, edit rng))
+  )
+  damaged = saved_text(open, drafts, best)
+
+  tab = open_saved(damaged)
+  kept = json.decode<Progress>(tab.stored(:local, "progress") else panic("nothing was saved"))
+  expect kept.round == expected.round
+  for round in Round.all {
+    expect kept.draft(round) == expected.draft(round)
+    expect kept.postmark(round) == expected.postmark(round)
+  }
+
+  expect tab.is_visible(warning) == (damaged != whole)
+  expect tab.stored(:local, "progress.unread")
+    == if damaged == whole { none } else { some(damaged) }
 }
