@@ -1,5 +1,6 @@
 // A puzzle in which a parcel is knocked into a time chute by its own older self.
 import widgets/tabs
+import widgets/toasts
 import widgets/tooltips
 import ./commands
 import ./game
@@ -35,6 +36,7 @@ view Page() {
       <Docket/>
     </tabs.Panel>
     <Dialogs/>
+    <toasts.ToastList/>
     <tooltips.Tooltips/>
   </main>
 }

@@ -95,6 +95,70 @@ test "damaged text isn't saved over while there's no room to keep a copy of it" 
   expect tab.has_text(css("body"), "couldn't be saved")
 }
 
+test "damage that's done while the page is open costs no other piece, and gets one warning" {
+  tab = open_saved(saved_text("forwarding", [], [red, blue]))
+  tab.type("Exit time", "12")
+  tab.store(:local, "progress", "?")
+  tab.store(:local, "progress", one_bad_plan)
+  expect tab.value("Exit time") == "12" and inks(tab) == ["red", "blue"]
+  expect tab.count(css("[data-kind=warning]")) == 1
+  tab.click("Dismiss")
+  tab.type("Exit time", "34")
+  wait(1s)
+  expect not tab.is_visible(warning)
+  tab.reload()
+  expect tab.value("Exit time") == "34" and inks(tab) == ["red", "blue"]
+  expect tab.stored(:local, "progress.unread") == some(one_bad_plan)
+}
+
+test "a tab that's open puts back the pieces that it had already read" {
+  tab = open_saved(saved_text("forwarding", [too_fast.replace("9999", "112")], [red, blue]))
+  damaged = each("?", saved_text("forwarding", [too_fast], [red]))
+  tab.store(:local, "progress", damaged)
+  tab.click("Round 3")
+  tab.reload()
+  expect tab.value("Throw speed") == "112" and inks(tab) == ["red", "blue"]
+  expect tab.stored(:local, "progress.unread") == some(damaged)
+}
+
+test "what could be read is saved once there's room, whether it was damaged before or after" {
+  is_damaged_first = each(true, false)
+  tab = open_blank_tab()
+  tab.store(
+    :local,
+    "progress",
+    if is_damaged_first { one_bad_plan } else { saved_text("forwarding", [], []) },
+  )
+  tab.set_storage_full(true)
+  tab.visit("/")
+  tab.type("Exit time", "12")
+  tab.click("Round 4")
+  tab.set_storage_full(false)
+  if not is_damaged_first { tab.store(:local, "progress", one_bad_plan) }
+  tab.type("Exit time", "34")
+  expect tab.is_visible(warning) and not tab.has_text(css("body"), "couldn't be saved")
+
+  tab.reload()
+  expect tab.value("Exit time") == "34" and inks(tab) == ["red", "blue"]
+  tab.click("Round 5")
+  expect tab.value("Exit time") == "12"
+  expect tab.stored(:local, "progress.unread") == some(one_bad_plan)
+}
+
+test "two tabs that both meet the damage keep each other's work" {
+  first = open_saved(saved_text("forwarding", [], [red, blue]))
+  second = open_tab("/")
+  second.click("Round 4")
+  first.store(:local, "progress", one_bad_plan)
+  first.type("Exit time", "12")
+  second.type("Exit time", "34")
+  first.reload()
+  expect first.value("Exit time") == "34" and inks(first) == ["red", "blue"]
+  first.click("Round 5")
+  expect first.value("Exit time") == "12"
+  expect first.stored(:local, "progress.unread") == some(one_bad_plan)
+}
+
 // Each replaces some text in a plan or a postmark. The second half leave no JSON to parse.
 const injuries: List<(Text, Text)> = [
   (`"speed":`, `"speed":9`),

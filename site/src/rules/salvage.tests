@@ -1,0 +1,81 @@
+fn solved(round: Round, is_assisted: Bool) -> (Round, Attempt) {
+  (round, Attempt { plan: round.puzzle.known_loop, is_assisted })
+}
+
+// Every plan closes its loop, so one that's mistaken for a postmark would earn it.
+const drafts = [solved(:pillar_box, true), solved(:front_counter, true), solved(:forwarding, false)]
+
+const best = [
+  solved(:front_counter, false), solved(:express_lane, true), solved(:dead_letters, false),
+]
+
+fn sample() -> Text {
+  json.fill(`{"round":"forwarding","drafts":?,"best":?}`, drafts.map(it => it), best.map(it => it))
+}
+
+// Whether a piece of the sample lies wholly outside the bytes in `from..to`.
+fn is_untouched(piece: Str, from: Int, to: Int) -> Bool {
+  start = sample().cut_text(piece).0.size
+  start + piece.size <= from or to <= start
+}
+
+// Replaces some of the sample. Every other piece has to be kept, and none may be made up.
+fn check_damage(from: Int, to: Int, replacement: Str) {
+  text = sample()
+  kept = read_pieces(text[..from] + replacement + text[to..])
+  if is_untouched(`"round":"forwarding"`, from, to) { expect kept.round == :forwarding }
+  expect kept.round is :forwarding | :front_counter
+
+  kept_drafts = Round.all.filter_map(round => (round, try kept.kept_draft(round)))
+  kept_best = Round.all.filter_map(round => (round, (try kept.postmark(round)).attempt))
+  for (saved, found) in [(drafts, kept_drafts), (best, kept_best)] {
+    expect found.all(piece => saved.has(piece))
+    expect saved.all(piece => found.has(piece) or not is_untouched(json.encode(piece), from, to))
+  }
+}
+
+test "a save that's cut short keeps every piece before the cut" {
+  for at in 0..=sample().size { check_damage(at, sample().size, "") }
+}
+
+test "a wrong character costs at most the piece that it's in" {
+  set_time_limit(2m)
+  wrong = each("?", "\"", "\\", "[", "]", "\{", "\}", ",", ":")
+  for at in 0..sample().size {
+    if [`"drafts":[`, `"best":[`].all(name => is_untouched(name, at, at + 1)) {
+      check_damage(at, at + 1, wrong)
+    }
+  }
+}
+
+test "a list whose name is damaged is dropped, and isn't taken for the other" {
+  damaged = each(`"list":`, `"list:`, "")
+  (whole, no_drafts, no_best) =
+    (sample(), sample().replace(`"drafts":`, damaged), sample().replace(`"best":`, damaged))
+  expect read_whole(no_drafts) is none and read_whole(no_best) is none
+  expect some(read_pieces(no_drafts)) == read_whole(whole.replace(json.encode(drafts), "[]"))
+  expect some(read_pieces(no_best)) == read_whole(whole.replace(json.encode(best), "[]"))
+}
+
+test "a postmark that's been given another round's name doesn't cost that round its own" {
+  wrong = each(`"front_counter"`, `"dead_letters"`)
+  text = sample().replace(`"express_lane"`, wrong)
+  expect read_whole(text) is none
+  expect Round.all.filter(round => read_pieces(text).postmark(round) is not none)
+    == [:front_counter, :dead_letters]
+}
+
+test "whatever the page saves is read back, whole or piece by piece" (
+  plans: List<(Round, Attempt)>,
+  mailed: List<(Round, Bool)>,
+) {
+  var progress = Progress()
+  for (round, attempt) in plans { progress.keep_draft(round, attempt) }
+  for (round, is_assisted) in mailed {
+    progress.collect(award(round, solved(round, is_assisted).1) else panic("the loop isn't closed"))
+  }
+
+  text = json.encode(progress)
+  expect read_whole(text) == some(progress)
+  expect read_pieces(text) == progress and read_pieces(json.pretty(text) + "?") == progress
+}
