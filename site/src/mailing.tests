@@ -1,5 +1,5 @@
 import test_tabs { becomes_true, css, open_tab, wait }
-import ./steps { mail_with_exit_at, plan_square_hit }
+import ./steps { mail_with_exit_at, open_plan, plan_square_hit }
 
 with test_tabs
 
@@ -75,4 +75,23 @@ test "the latest exit on the dial is allowed to be late, like any other" {
   mail_with_exit_at(tab, 300)
   expect tab.texts(css(".summary")) == ["Entry and exit agree. Mail it!"]
   expect tab.has_text(css(".receipt"), "It went in at 5.")
+}
+
+test "a parcel that's heading into the mouth at closing time is short, and too late" {
+  tab = open_plan(2, [80, 120, 60, 10, -270, 300])
+  expect tab.texts(css(".summary")) == ["It's still sliding at closing time."]
+  expect tab.texts(css(".mismatch")) == ["5 cm short"]
+  tab.click("Mail it")
+  tab.click("Skip")
+  expect tab.texts(css(".rubber-stamp *")) == ["Too late", "The office closed before it got there."]
+  expect tab.is_visible("Postmarks 0/7")
+}
+
+test "a parcel that's heading away is late too, unless it drops off in time" {
+  tab = open_plan(1, [120, 60, -200, 21, 11, 382])
+  expect tab.texts(css(".summary")) == ["It's still sliding at closing time."]
+  expect tab.texts(css(".mismatch")) == ["349 cm short"]
+  mail_with_exit_at(tab, 300)
+  expect tab.texts(css(".summary")) == ["They collide, but it misses the chute."]
+  expect tab.texts(css(".mismatch")) == ["172 cm wide"] and tab.texts(stamp) == ["Undelivered"]
 }

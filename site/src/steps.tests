@@ -17,6 +17,19 @@ pub fn plan_square_hit() -> BrowserTab {
   tab
 }
 
+// The settings are in the order of the sliders, and in their own units.
+pub fn set_dials(tab: BrowserTab, settings: [Int]) {
+  names = ["Throw angle", "Throw speed", "Exit time", "Exit position", "Exit angle", "Exit speed"]
+  for i, name in names { tab.type(name, "{settings[i]}") }
+}
+
+pub fn open_plan(round: Int, settings: [Int]) -> BrowserTab {
+  tab = open_tab("/")
+  tab.click("Round {round}")
+  set_dials(tab, settings)
+  tab
+}
+
 // The first round's loop closes with an exit at about tick -28.
 pub fn mail_with_exit_at(tab: BrowserTab, tick: Int) {
   tab.type("Exit time", "{tick}")
