@@ -75,9 +75,14 @@ pub fn Progress.collect(edit self, earned: Postmark) {
   @best[earned.round] = earned.attempt
 }
 
-// Takes in what could be read of a damaged save. Damage to a round's name can give another round two
-// plans, and then the first counts.
-pub fn Progress.take_in(edit self, open: Round?, drafts: [(Round, Attempt)], postmarks: [Postmark]) {
+// Takes in what could be read of a damaged save. Damage to a round's name can give another round
+// two plans, and then the first counts.
+pub fn Progress.take_in(
+  edit self,
+  open: Round?,
+  drafts: [(Round, Attempt)],
+  postmarks: [Postmark],
+) {
   claim @round == (open else old @round)
   claim every round: Round {
     @kept_draft(round) == match drafts.first_where(draft => draft.0 == round) {
@@ -86,10 +91,12 @@ pub fn Progress.take_in(edit self, open: Round?, drafts: [(Round, Attempt)], pos
     }
   }
 
-  // Whatever the other pieces are, the album gets each postmark or one that's as good, and no others.
+  // Whatever the other pieces are, the album gets each postmark or one that's as good, and no
+  // others.
   claim every given in postmarks {
     if @postmark(given.round) returns kept { is_as_good(kept, given) }
   }
+
   claim every round: Round {
     @best.get(round) == (old @best).get(round)
       or any given in postmarks { given.round == round and @best.get(round) == given.attempt }
