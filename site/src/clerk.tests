@@ -1,5 +1,5 @@
 import test_tabs { css, open_tab }
-import ./steps { plan_square_hit }
+import ./steps { open_plan, plan_square_hit }
 
 with test_tabs
 
@@ -63,4 +63,13 @@ test "for a parcel that misses, the clerk finds a way into the chute" {
   expect tab.has_text(note, "this got the parcel into the chute")
   tab.click("Apply")
   expect tab.count(css(".marker")) == 3
+}
+
+test "for a parcel that's late, the clerk's note says how short it was" {
+  tab = open_plan(2, [80, 120, 60, 10, -270, 300])
+  tab.click("Assist")
+  expect tab.has_text(note, "this got the parcel into the chute")
+  [to, from] = tab.texts(css(".promise strong")) else panic("it made no promise")
+  tab.click("Apply")
+  expect from == "5 cm short" and tab.texts(css(".mismatch")) == [to]
 }

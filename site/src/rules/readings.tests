@@ -136,7 +136,9 @@ fn check_outcome(room: Room, plan: Plan) {
       expect is_nearest(exit.forward, forward) and is_nearest(exit.sideways, sideways)
     }
     // A miss is rounded up.
-    :missed(centimeters) => expect width > 1e-6 and is_nearest(centimeters, width + 0.5)
+    :missed(centimeters) | :late(centimeters) => {
+      expect width > 1e-6 and is_nearest(centimeters, width + 0.5)
+    }
     :jammed => {}
   }
 }

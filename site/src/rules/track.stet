@@ -34,6 +34,8 @@ pub fn Track.knock(edit self, time: F64, push: Vector, bumpers: [Bumper]) {
 
 pub fn Track.covers(self, time: F64) -> Bool { @start.time <= time <= @end_time }
 
+pub fn Track.is_called_off(self) -> Bool { @end_time >= closing_time }
+
 pub fn Track.at(self, time: F64) -> Motion {
   (@turns.last_where(turn => turn.time <= time) else @start).at(time)
 }

@@ -5,7 +5,13 @@ import ./meeting { Meeting }
 import ./plan { Plan }
 import ./room { Room }
 
-pub type Outcome = delivered(exit: Crossing, gaps: Gaps) | missed(centimeters: Int) | jammed
+// A parcel has missed if it drops off the floor, and is late if it's still there at closing time.
+// Either way, it ends up some centimeters from the mouth.
+pub type Outcome =
+  | delivered(exit: Crossing, gaps: Gaps)
+  | missed(centimeters: Int)
+  | late(centimeters: Int)
+  | jammed
 
 pub data Trial { meeting: Meeting, outcome: Outcome }
 
@@ -28,7 +34,9 @@ pub spec fn is_outcome_of(outcome: Outcome, room: Room, plan: Plan) -> Bool {
   run = room.play(plan)
   match outcome {
     :jammed => run.is_jammed
-    :missed(_) => not run.is_jammed and entry(room, run) is none
+    :missed(_) | :late(_) => not run.is_jammed
+      and entry(room, run) is none
+      and (outcome is :late(_)) == (run.younger.end_time >= 6.0)
     :delivered(exit, gaps) => not run.is_jammed
       and entry(room, run) is some(actual)
       and exit == chute.deliver(actual)
@@ -50,7 +58,8 @@ pub fn Trial.new(room: Room, plan: Plan) -> Trial {
   } else if meeting.is_jammed {
     :jammed
   } else {
-    :missed(chute.nearest(room.inlet.distance_to(meeting.younger.end().position).ceil()))
+    centimeters = chute.nearest(room.inlet.distance_to(meeting.younger.end().position).ceil())
+    if meeting.younger.is_called_off() { :late(centimeters) } else { :missed(centimeters) }
   }
 
   Trial { meeting, outcome }
@@ -60,11 +69,11 @@ pub fn Outcome.is_closed(self) -> Bool { self is :delivered(_, gaps) and gaps.ag
 
 // Whether the first outcome has strictly less mismatch than the second.
 pub table has_less_mismatch(first: Outcome, second: Outcome) -> Bool {
-  :delivered(_, a) | :delivered(_, b) => a.percent() < b.percent()
-  :delivered(_, _) | _                => true
-  :missed(a)       | :missed(b)       => a < b
-  :missed(_)       | :jammed          => true
-  _                | _                => false
+  :delivered(_, a)       | :delivered(_, b)       => a.percent() < b.percent()
+  :delivered(_, _)       | _                      => true
+  :missed(a) or :late(a) | :missed(b) or :late(b) => a < b
+  :missed(_) or :late(_) | :jammed                => true
+  _                      | _                      => false
 }
 
 // Less mismatch can't lead in a circle, and can't open a loop that was closed.
@@ -75,10 +84,11 @@ pub proof fn less_mismatch_is_progress(a: Outcome, b: Outcome, c: Outcome) {
 }
 
 // Rule 3's order, best first: deliveries by their mismatch, misses by their width, and then jams.
+// A late parcel ranks as a miss of the same distance.
 spec fn rank(outcome: Outcome) -> (Int, Int) {
   match outcome {
     :delivered(_, gaps) => (0, gaps.percent())
-    :missed(centimeters) => (1, centimeters)
+    :missed(centimeters) | :late(centimeters) => (1, centimeters)
     :jammed => (2, 0)
   }
 }

@@ -1,3 +1,4 @@
+import ./rounds { Round }
 import ./sample { corridor, perfect }
 import ./vector { Vector }
 
@@ -22,8 +23,8 @@ test "a parcel that leaves the floor beside the mouth has missed" {
   expect outcome_of(Plan { ..perfect, aim: 94, speed: 600 }) is :delivered(_, _)
 }
 
-test "a parcel that's still on its way at closing time has missed" {
-  expect outcome_of(Plan { ..perfect, speed: 80, exit_speed: 60 }) == :missed(60)
+test "a parcel that's still on its way at closing time is late" {
+  expect outcome_of(Plan { ..perfect, speed: 80, exit_speed: 60 }) == :late(60)
 }
 
 test "a jam is never a delivery, though the parcel was heading for the chute" {
@@ -37,4 +38,35 @@ test "any delivery beats any miss, and any miss beats a jam" {
   for i, first in ranked {
     for j, second in ranked { expect has_less_mismatch(first, second) == (i < j) }
   }
+}
+
+test "a late parcel ranks just as a miss of the same distance does" {
+  others: List<Outcome> = [
+    outcome_of(perfect),
+    :missed(4),
+    :missed(5),
+    :missed(6),
+    :late(4),
+    :late(5),
+    :late(6),
+    :jammed,
+  ]
+  for other in others {
+    expect has_less_mismatch(:late(5), other) == has_less_mismatch(:missed(5), other)
+    expect has_less_mismatch(other, :late(5)) == has_less_mismatch(other, :missed(5))
+  }
+}
+
+test "a parcel that drops off just before closing time beats a late one that's farther away" {
+  room = Round.front_counter.puzzle.room
+  late = Trial(room, Plan(120, 60, -200, 21, 11, 382))
+  wide = Trial(room, Plan(120, 60, 300, 21, 11, 382))
+  expect late.outcome == :late(349) and wide.outcome == :missed(172)
+  expect chute.nearest_tick(wide.meeting.younger.end_time) == 594
+  expect has_less_mismatch(wide.outcome, late.outcome)
+}
+
+test "a jam is still a jam, though the parcel would be sliding at closing time" {
+  run = Trial(Room { ..corridor, counter: Vector(50.0, 270.0) }, Plan { ..perfect, speed: 60 })
+  expect run.meeting.younger.is_called_off() and run.outcome == :jammed
 }

@@ -32,6 +32,10 @@ view Suggestion(offer: Offer) {
         " to "
       }
       <strong>{wording.mismatch(offer.outcome)}</strong>
+      if offer.outcome is :delivered(_, _) and game.trial.outcome is :late(_) {
+        " instead of "
+        <strong>{wording.mismatch(game.trial.outcome)}</strong>
+      }
       "."
     </p>
     <ul>

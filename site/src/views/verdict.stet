@@ -17,6 +17,7 @@ fn ruling(outcome: Outcome) -> (Text, Text) {
   match outcome {
     :delivered(_, _) => ("Paradox", "What went in isn’t what came out.")
     :missed(_) => ("Undelivered", "It never went in, so who was that in blue?")
+    :late(_) => ("Too late", "The office closed before it got there.")
     :jammed => ("Jammed", "Two parcels can’t be in one place, even if they’re one parcel.")
   }
 }

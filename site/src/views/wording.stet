@@ -10,6 +10,7 @@ pub fn summary(run: Trial) -> Text {
       some(pass) => "They pass {pass.clearance().ceil().to_fixed(0)} cm apart."
       none => "They’re never on the floor together."
     }
+    :late(_) => "It's still sliding at closing time."
     :jammed => "One lands on top of the other."
   }
 }
@@ -17,5 +18,6 @@ pub fn summary(run: Trial) -> Text {
 pub table mismatch(outcome: Outcome) -> Text {
   :delivered(_, gaps)  => "{gaps.percent()}%"
   :missed(centimeters) => "{centimeters} cm wide"
+  :late(centimeters)   => "{centimeters} cm short"
   :jammed              => "jammed"
 }
