@@ -82,3 +82,15 @@ test "in each round, the label is at the blue path's end just when that's in the
     expect words.y - 12.0 <= end.y <= words.y + words.height + 12.0
   }
 }
+
+// The throw's arrow ends at (176.2, 292.9), and this picks it up 20 cm higher, among the words.
+test "the label doesn't get in the way of dragging" {
+  tab = open_plan(6, [-400, 600, 300, 44, -58, 400])
+  expect tab.attribute(css(".already-mailed"), "transform") == some("translate(0 325)")
+  expect tab.attribute(label, "transform") == some("translate(20 -55)")
+  tab.point_at(css(".stage"), 176.2, 272.9)
+  tab.pointer_down()
+  tab.point_at(css(".stage"), 380.0, 320.0)
+  tab.pointer_up()
+  expect tab.texts(css(".younger .setting")) == ["9.0°", "250 cm/s"]
+}

@@ -58,6 +58,8 @@ pub fn Mouth.distance_to(self, position: Vector) -> F64 {
   position.distance_to(@point(@place_of(position).clamp(-half_width, half_width)))
 }
 
+pub fn Mouth.holds(self, position: Vector) -> Bool { @distance_to(position) <= 1e-6 }
+
 // Reads a parcel that's in this mouth, to the nearest tick and millimeter.
 pub fn Mouth.measure(self, motion: Motion) -> Crossing {
   Crossing {

@@ -18,7 +18,7 @@ pub data Trial { meeting: Meeting, outcome: Outcome }
 // How the thrown parcel really goes into the chute, if it does.
 pub fn entry(room: Room, meeting: Meeting) -> Crossing? {
   end = meeting.younger.end()
-  if meeting.is_jammed or room.inlet.distance_to(end.position) > 1e-6 { return none }
+  if meeting.is_jammed or not room.inlet.holds(end.position) { return none }
   room.inlet.measure(end)
 }
 

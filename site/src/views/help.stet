@@ -10,9 +10,13 @@ pub view Help(on.close) {
       <button class="ghost end" on.click={on.close()}>"Close"</button>
     </header>
     <p>
-      "Whatever slides into the chute comes out of it two seconds earlier, which is "
+      "When the red parcel slides into the chute, it comes out blue two seconds earlier, which is "
       "{chute.delay_ticks} ticks of the office clock. No throw can reach the chute. But a parcel "
       "that’s going to go in has already come out, and can give itself a knock."
+    </p>
+    <p>
+      "The chute takes a parcel only once. If the blue one slides in, it’s already been mailed and "
+      "doesn’t come out again, but your loop still stands."
     </p>
     <ol>
       <li>

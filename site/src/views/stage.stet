@@ -2,6 +2,7 @@
 import ../drag
 import ../game
 import ../rules/floor
+import ./already_mailed { AlreadyMailed }
 import ./film { Capsule, Film }
 import ./forecast { Forecast }
 import ./handles { Handles }
@@ -30,6 +31,7 @@ pub view Stage() {
     <Chute room={game.room}>
       if game.frame?.in_tube is some(share) { <Capsule share={share}/> }
     </Chute>
+    <AlreadyMailed/>
     if game.frame is none { <Handles/> }
   </svg>
 }
