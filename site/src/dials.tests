@@ -1,5 +1,6 @@
-import test_tabs { css, open_tab, wait }
-import ./steps { plan_square_hit }
+import test_tabs { BrowserTab, css, open_tab, wait }
+import ./rules/plan { Dial }
+import ./steps { open_plan, plan_square_hit }
 
 with test_tabs
 
@@ -74,4 +75,20 @@ test "a slider's colors tell the truth about where they are" {
     tab.type("Throw angle", end[1..])
     expect tab.texts(css(".summary")) == [summary]
   }
+}
+
+// Where each of a slider's colors begins and ends, from left to right.
+fn painted(tab: BrowserTab, dial: Dial) -> List<(Int, Int)> {
+  List.filled_by(tab.count(css(".{dial.name} .groove path")), i => {
+    shape = tab.attribute(css(".{dial.name} .groove path:nth-child({i + 1})"), "d")
+      else panic("no stretch")
+    ends = shape.split(' ').filter_map(word => word[1..].to_int())
+    (ends[0], ends[1])
+  })
+}
+
+test "green meets amber, with no gray between them" {
+  stretches = painted(open_plan(6, [-321, 150, 26, 0, 10, 497]), :aim)
+  expect stretches.size == 4 and stretches[0].0 == -400 and stretches[3].1 == 400
+  for i in 1..4 { expect stretches[i - 1].1 == stretches[i].0 }
 }
