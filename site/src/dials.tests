@@ -1,5 +1,7 @@
 import test_tabs { BrowserTab, css, open_tab, wait }
 import ./rules/plan { Dial }
+import ./rules/rounds { Round }
+import ./rules/trial { Trial }
 import ./steps { open_plan, plan_square_hit }
 
 with test_tabs
@@ -91,4 +93,20 @@ test "green meets amber, with no gray between them" {
   stretches = painted(open_plan(6, [-321, 150, 26, 0, 10, 497]), :aim)
   expect stretches.size == 4 and stretches[0].0 == -400 and stretches[3].1 == 400
   for i in 1..4 { expect stretches[i - 1].1 == stretches[i].0 }
+}
+
+test "every gray gap between a slider's colors has a setting at which they don't collide" {
+  set_time_limit(2m)
+  round = each(Round.all)
+  plan = each(round.puzzle.first_plan, round.puzzle.known_loop)
+  tab = open_plan(round.number(), Dial.all.map(dial => plan.get(dial)))
+  for dial in Dial.all {
+    stretches = painted(tab, dial)
+    for i in 1..stretches.size {
+      (from, to) = (stretches[i - 1].1, stretches[i].0)
+      runs =
+        List.filled_by(to - from, step => Trial(round.puzzle.room, plan.turned(dial, from + step)))
+      expect from == to or runs.any(run => run.meeting.bumps.is_empty())
+    }
+  }
 }
