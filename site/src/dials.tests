@@ -62,6 +62,20 @@ test "Undo doesn't bring one round's plan into another" {
   expect tab.is_disabled("Undo")
 }
 
+// A stretch is drawn as "M{from} 0 H{to} …".
+fn ends_of(shape: Str) -> (Int, Int) {
+  ends = shape.split(' ').filter_map(word => word[1..].to_int())
+  (ends[0], ends[1])
+}
+
+// Where each of a slider's colors begins and ends, from left to right.
+fn painted(tab: BrowserTab, dial: Dial) -> List<(Int, Int)> {
+  paths = ".{dial.name} .groove path"
+  List.filled_by(tab.count(css(paths)), i => {
+    ends_of(tab.attribute(css("{paths}:nth-child({i + 1})"), "d") else panic("no stretch"))
+  })
+}
+
 test "a slider's colors tell the truth about where they are" {
   (color, summary) = each(
     ("goes_in", "It goes in, but comes out differently."),
@@ -70,23 +84,18 @@ test "a slider's colors tell the truth about where they are" {
 
   tab = plan_square_hit()
 
-  // A stretch is drawn as "M{from} 0 H{to} …", and this takes the first one of its color.
+  // This takes the first stretch of its color.
   shape = tab.attribute(css(".aim .{color}:not(.{color} ~ .{color})"), "d") else panic("no stretch")
-  words = shape.split(' ').list()
-  for end in [words[0], words[2]] {
-    tab.type("Throw angle", end[1..])
+  (from, to) = ends_of(shape)
+
+  // The setting at which two colors meet is the second one's.
+  is_met = painted(tab, :aim).any(other => other.0 == to)
+  samples = List.filled_by(181, i => -400 + 800 * i / 180)
+  last = if is_met { samples[samples.count(sample => sample < to) - 1] } else { to }
+  for end in [from, last] {
+    tab.type("Throw angle", "{end}")
     expect tab.texts(css(".summary")) == [summary]
   }
-}
-
-// Where each of a slider's colors begins and ends, from left to right.
-fn painted(tab: BrowserTab, dial: Dial) -> List<(Int, Int)> {
-  List.filled_by(tab.count(css(".{dial.name} .groove path")), i => {
-    shape = tab.attribute(css(".{dial.name} .groove path:nth-child({i + 1})"), "d")
-      else panic("no stretch")
-    ends = shape.split(' ').filter_map(word => word[1..].to_int())
-    (ends[0], ends[1])
-  })
 }
 
 test "green meets amber, with no gray between them" {

@@ -7,18 +7,20 @@ const samples = 180
 
 pub type Prospect = nothing | collides | goes_in
 
-// A run of a dial's values, from `from` to `to` inclusive.
-pub data Stretch { prospect: Prospect, from: Int, to: Int }
+// A run of a dial's values, from `from` to `to` inclusive. Its color goes on to `painted_to`, which
+// is where the next one starts if they're neighbors.
+pub data Stretch { prospect: Prospect, from: Int, to: Int, painted_to: Int }
 
 pub fn survey(room: Room, plan: Plan, dial: Dial) -> List<Stretch> {
   var stretches = List<Stretch>()
   for sample in 0..=samples {
     value = dial.low + (dial.high - dial.low) * sample / samples
     prospect = prospect_of(Trial(room, plan.turned(dial, value)))
+    if prospect != :nothing and sample > 0 { stretches[stretches.size - 1].painted_to = value }
     if stretches.last()?.prospect == some(prospect) {
       stretches[stretches.size - 1].to = value
     } else {
-      stretches.push(Stretch { prospect, from: value, to: value })
+      stretches.push(Stretch { prospect, from: value, to: value, painted_to: value })
     }
   }
 

@@ -5,11 +5,11 @@ import ./sample { corridor, perfect }
 test "a survey finds where the parcels collide, and where the parcel goes in" {
   stretches = survey(corridor, perfect, :exit_place)
   expect stretches == [
-    Stretch { prospect: :goes_in, from: -90, to: -60 },
-    Stretch { prospect: :collides, from: -59, to: -18 },
-    Stretch { prospect: :goes_in, from: -17, to: 17 },
-    Stretch { prospect: :collides, from: 18, to: 59 },
-    Stretch { prospect: :goes_in, from: 60, to: 90 },
+    Stretch { prospect: :goes_in, from: -90, to: -60, painted_to: -59 },
+    Stretch { prospect: :collides, from: -59, to: -18, painted_to: -17 },
+    Stretch { prospect: :goes_in, from: -17, to: 17, painted_to: 18 },
+    Stretch { prospect: :collides, from: 18, to: 59, painted_to: 60 },
+    Stretch { prospect: :goes_in, from: 60, to: 90, painted_to: 90 },
   ]
 }
 

@@ -102,7 +102,10 @@ view Prospects(dial: Dial) {
     aria-hidden="true"
   >
     for i, stretch in survey(game.room, game.plan, dial) key i {
-      <path class={stretch.prospect.name} d="M{stretch.from} 0 H{stretch.to} V1 H{stretch.from} Z"/>
+      <path
+        class={stretch.prospect.name}
+        d="M{stretch.from} 0 H{stretch.painted_to} V1 H{stretch.from} Z"
+      />
     }
   </svg>
 }
