@@ -19,12 +19,22 @@ pub fn read_whole(text: Str) -> Progress? {
 
 // Keeps every piece that can be read. The rest are as they were in `known`.
 pub fn read_pieces(text: Str, take known: Progress = Progress()) -> Progress {
+  // Text that was edited by hand may have spaces after its names.
   unspaced = text.split(':').map(part => part.trim()).join(":")
-  open = Round.all.first_where(round => unspaced.contains("\"round\":\"{round.name}\""))
+  open = open_round(unspaced)
   drafts = attempts_in(list_named("drafts", "best", unspaced))
   best = attempts_in(list_named("best", "drafts", unspaced))
   known.take_in(open, drafts, best.filter_map(((round, attempt)) => award(round, attempt)))
   known
+}
+
+fn open_round(text: Str) -> Round? {
+  document = json.parse(text) catch _ {
+    rest = try text.cut_text(`"round":"`).1
+    return Round.from_name(rest.cut('"').0)
+  }
+
+  Round.from_name(try document.at("round").as_text())
 }
 
 // The text of one list and none of the other, since a plan that's read as a postmark could earn it.

@@ -79,3 +79,8 @@ test "whatever the page saves is read back, whole or piece by piece" (
   expect read_whole(text) == some(progress)
   expect read_pieces(text) == progress and read_pieces(json.pretty(text) + "?") == progress
 }
+
+test "a plan that's damaged into the shape of the open round doesn't change that" {
+  text = sample().replace(json.encode(drafts[0]), `{"round":"express_lane"}`) + each("", "?")
+  expect read_pieces(text).round == :forwarding
+}
