@@ -11,10 +11,11 @@ test "an offer changes nothing until it's applied, and then does just what it sa
   before = tab.texts(settings)
   tab.click("Assist")
   expect tab.texts(settings) == before
-  expect tab.texts(css(".note li")) == ["Exit time −0.40 s"]
+  expect tab.texts(css(".note li")) == ["Exit time 0.50 s → −0.40 s"]
   [from, to] = tab.texts(css(".promise strong")) else panic("it made no promise")
   expect tab.texts(css(".mismatch")) == [from]
   advised_path = tab.attribute(css(".advised"), "d")
+  expect tab.texts(css(".legend li")).has("The clerk’s path")
 
   tab.click("Apply")
   expect tab.value("Exit time") == "-40" and tab.texts(css(".mismatch")) == [to]

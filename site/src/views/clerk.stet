@@ -40,7 +40,10 @@ view Suggestion(offer: Offer) {
     </p>
     <ul>
       for dial in Dial.all if offer.plan.get(dial) != game.plan.get(dial) {
-        <li>"{units.dial_name(dial)} {units.setting(dial, offer.plan.get(dial))}"</li>
+        <li>
+          "{units.dial_name(dial)} {units.setting(dial, game.plan.get(dial))} → "
+          {units.setting(dial, offer.plan.get(dial))}
+        </li>
       }
     </ul>
     <div class="answers">

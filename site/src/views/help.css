@@ -20,3 +20,4 @@ strong { color: var(--tint, var(--agreed)); }
 .stripe { stroke: #f6ecd6; stroke-width: 10; }
 .ring { stroke: var(--agreed); stroke-dasharray: 3 1.7; }
 .arrow { stroke: var(--younger); }
+.advice { stroke: var(--agreed); stroke-width: 2; }

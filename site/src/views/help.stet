@@ -58,5 +58,9 @@ pub view Legend() {
       </svg>
       "How it really comes out"
     </li>
+    <li>
+      <svg viewBox="0 0 30 18" aria-hidden="true"><path class="advice" d="M4 14H16L25 4"/></svg>
+      "The clerk’s path"
+    </li>
   </ul>
 }
