@@ -1,6 +1,7 @@
 // The clerk behind the assist button, who guesses freely but gives every guess a trial run.
 import ./chute
 import ./newton
+import ./pins { Pins, no_pins }
 import ./plan { Dial, Plan }
 import ./room { Room }
 import ./survey { survey }
@@ -18,32 +19,49 @@ pub spec fn is_improvement(offer: Offer, room: Room, plan: Plan) -> Bool {
     and has_less_mismatch(offer.outcome, Trial(room, plan).outcome)
 }
 
+// Whether just one dial is unpinned, and some setting of it is better.
+pub spec fn can_one_dial_help(room: Room, plan: Plan, pins: Pins) -> Bool {
+  any dial: Dial {
+    pins.has_all_but(dial) and any setting in dial.low..=dial.high {
+      has_less_mismatch(Trial(room, plan.turned(dial, setting)).outcome, Trial(room, plan).outcome)
+    }
+  }
+}
+
 // The clerk prefers the advice that's easiest to follow: one dial if that helps a lot, and
 // otherwise several. Only as a last resort does it steer toward a loop that it already knows.
-pub fn suggest(room: Room, plan: Plan, known_loop: Plan) -> Offer? {
+pub fn suggest(room: Room, plan: Plan, known_loop: Plan, pins: Pins = no_pins) -> Offer? {
   claim if result is some(offer) { is_improvement(offer, room, plan) }
+  claim if result is some(offer) { pins.allow(plan, offer.plan) }
 
-  // It never gives up while the loop that it knows would be better.
+  // It never gives up while the loop that it knows would be better, and the pins allow that.
   claim if has_less_mismatch(Trial(room, known_loop).outcome, Trial(room, plan).outcome) {
-    result is not none
+    result is not none or not pins.allow(plan, known_loop)
   }
 
+  claim if can_one_dial_help(room, plan, pins) { result is not none }
+
   current = Trial(room, plan).outcome
-  (singles, joints) = (single_turns(room, plan), joint_turns(room, plan))
+  if Dial.all.first_where(dial => pins.has_all_but(dial)) is some(only_dial) {
+    return best_setting(room, plan, only_dial, current)
+  }
+
+  (singles, joints) = (single_turns(room, plan, pins), joint_turns(room, plan, pins))
   for guesses in [singles, joints] {
     if best_of(room, guesses, current) is some(offer) and helps_a_lot(offer.outcome, current) {
       return offer
     }
   }
 
-  detours = steps_between(plan, known_loop)
+  goal = pins.limit(plan, known_loop)
+  detours = steps_between(plan, goal, pins)
   for guess in detours {
     if try_out(room, guess, current) is some(offer) and helps_a_lot(offer.outcome, current) {
       return offer
     }
   }
 
-  if try_out(room, known_loop, current) is some(offer) { return offer }
+  if try_out(room, goal, current) is some(offer) { return offer }
   best_of(room, singles + joints + detours, current)
 }
 
@@ -66,6 +84,12 @@ fn best_of(room: Room, guesses: [Plan], current: Outcome) -> Offer? {
   best
 }
 
+// Tries every setting of a dial. Of two that tie, it takes the one that's nearer to the plan's.
+fn best_setting(room: Room, plan: Plan, dial: Dial, current: Outcome) -> Offer? {
+  guesses = List.filled_by(dial.high - dial.low + 1, step => plan.turned(dial, dial.low + step))
+  best_of(room, guesses.sorted_by(guess => (guess.get(dial) - plan.get(dial)).abs()), current)
+}
+
 // Whether an improvement gets the parcel into the chute, takes a fifth off the mismatch or closes
 // the loop. A nearer miss doesn't count, since it's seldom on the way to a loop.
 table helps_a_lot(after: Outcome, before: Outcome) -> Bool {
@@ -74,16 +98,17 @@ table helps_a_lot(after: Outcome, before: Outcome) -> Bool {
   _                | _                => false
 }
 
-fn single_turns(room: Room, plan: Plan) -> List<Plan> {
+fn single_turns(room: Room, plan: Plan, pins: Pins) -> List<Plan> {
+  dials = Dial.all.filter(dial => not pins.has(dial))
   var guesses = List<Plan>()
   for size in nudge_sizes {
-    for dial in Dial.all {
+    for dial in dials {
       guesses += [plan.nudged(dial, size), plan.nudged(dial, -size)]
     }
   }
 
   // A way into the chute can be narrow enough to fall between two nudges.
-  for dial in Dial.all {
+  for dial in dials {
     for stretch in survey(room, plan, dial).filter(stretch => stretch.prospect == :goes_in) {
       guesses.push(plan.turned(dial, (stretch.from + stretch.to) / 2))
     }
@@ -92,15 +117,17 @@ fn single_turns(room: Room, plan: Plan) -> List<Plan> {
   guesses
 }
 
-fn joint_turns(room: Room, plan: Plan) -> List<Plan> {
-  turns = newton.estimate_turns(room, plan) else return []
-  shares.map(share => turned_by(plan, turns, share))
+fn joint_turns(room: Room, plan: Plan, pins: Pins) -> List<Plan> {
+  turns = newton.estimate_turns(room, plan, pins) else return []
+  shares.map(share => pins.limit(plan, turned_by(plan, turns, share)))
 }
 
 // The nearest come first, so that the clerk gives away as little of its answer as it can.
-fn steps_between(from: Plan, to: Plan) -> List<Plan> {
+fn steps_between(from: Plan, to: Plan, pins: Pins) -> List<Plan> {
   turns = Dial.all.map(dial => F64(to.get(dial) - from.get(dial)))
-  List.filled_by(detour_steps, step => turned_by(from, turns, F64(step) / F64(detour_steps)))
+  List.filled_by(detour_steps, step => {
+    pins.limit(from, turned_by(from, turns, F64(step) / F64(detour_steps)))
+  })
 }
 
 fn turned_by(plan: Plan, turns: [F64], share: F64) -> Plan {

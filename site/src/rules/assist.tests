@@ -1,3 +1,4 @@
+import ./rounds { Round }
 import ./sample { corridor, perfect }
 
 test "an offer reports its own trial run, which has less mismatch" (plan: Plan) {
@@ -26,4 +27,73 @@ test "the clerk finds a loop that it didn't know" {
 
   for _ in 0..8 { plan = suggest(corridor, plan, hopeless)?.plan else plan }
   expect Trial(corridor, plan).outcome.is_closed()
+}
+
+// These were recorded before there were pins. Each is how many offers the clerk makes from a
+// round's first plan, and where they lead.
+test "with no pins, the clerk's offers are what they always were" {
+  ends = [
+    (2, Plan(120, 404, -28, 21, 11, 382)),
+    (4, Plan(-248, 242, 27, -42, -140, 432)),
+    (8, Plan(79, 159, 152, 42, -168, 439)),
+    (10, Plan(40, 305, -63, -11, 0, 499)),
+    (10, Plan(211, 260, 94, -50, 268, 423)),
+    (4, Plan(-298, 150, 45, 8, -10, 476)),
+    (6, Plan(306, 435, 66, 13, 116, 400)),
+  ]
+
+  for i, round in Round.all {
+    var plan = round.puzzle.first_plan, offers = 0
+    while suggest(round.puzzle.room, plan, round.puzzle.known_loop) is some(offer) {
+      plan = offer.plan
+      offers += 1
+    }
+
+    expect (offers, plan) == ends[i]
+  }
+}
+
+test "an offer moves no pinned dial, and still has less mismatch" (
+  round: Round,
+  plan: Plan,
+  pins: Pins,
+) {
+  room = round.puzzle.room
+  offer = suggest(room, plan, round.puzzle.known_loop, pins) else return
+  expect has_less_mismatch(Trial(room, offer.plan).outcome, Trial(room, plan).outcome)
+  expect Dial.all.all(dial => not pins.has(dial) or offer.plan.get(dial) == plan.get(dial))
+}
+
+fn all_but(unpinned: [Dial]) -> Pins {
+  var pins = no_pins
+  for dial in Dial.all.filter(dial => not unpinned.has(dial)) { pins = pins.toggled(dial) }
+  pins
+}
+
+test "with one dial unpinned, no setting beats the clerk's, or ties with it and is nearer" (
+  round: Round,
+  plan: Plan,
+  dial: Dial,
+) {
+  room = round.puzzle.room
+  chosen = suggest(room, plan, round.puzzle.known_loop, all_but([dial]))?.plan else plan
+  best = Trial(room, chosen).outcome
+  for setting in dial.low..=dial.high {
+    other = Trial(room, plan.turned(dial, setting)).outcome
+    expect not has_less_mismatch(other, best)
+    if (setting - plan.get(dial)).abs() < (chosen.get(dial) - plan.get(dial)).abs() {
+      expect has_less_mismatch(best, other)
+    }
+  }
+}
+
+test "the clerk closes the loop around whichever dials are pinned at the right settings" (
+  round: Round,
+  pins: Pins,
+) {
+  puzzle = round.puzzle
+  var plan = pins.limit(puzzle.known_loop, puzzle.first_plan)
+  while not Trial(puzzle.room, plan).outcome.is_closed() {
+    plan = suggest(puzzle.room, plan, puzzle.known_loop, pins)?.plan else panic("it gave up")
+  }
 }

@@ -1,5 +1,6 @@
-// Estimates how to turn all six dials together so that a loop closes. A collision ties the dials to
+// Estimates how to turn the unpinned dials together so that a loop closes. A collision ties them to
 // each other, so often no single one can help. This only guesses, and assist.stet tries the guess.
+import ./pins { Pins }
 import ./plan { Dial, Plan }
 import ./room { Room }
 import ./trial { Trial }
@@ -20,9 +21,9 @@ const stiffness = 1e-4
 const sweeps = 300
 
 // How many steps to turn each dial, in the order of `Dial.all`. It's none if the parcel misses.
-pub fn estimate_turns(room: Room, plan: Plan) -> List<F64>? {
+pub fn estimate_turns(room: Room, plan: Plan, pins: Pins) -> List<F64>? {
   var remaining = try error_of(room, plan)
-  slopes = Dial.all.map(dial => slope(room, plan, dial, remaining))
+  slopes = Dial.all.map(dial => slope(room, plan, pins, dial, remaining))
 
   // This solves the least squares problem one dial at a time.
   var turns = List.filled(slopes.size, 0.0)
@@ -38,9 +39,9 @@ pub fn estimate_turns(room: Room, plan: Plan) -> List<F64>? {
 }
 
 // What one step of a dial does to the error. It's zero if the dial can't be turned either way.
-fn slope(room: Room, plan: Plan, dial: Dial, error: Error) -> Error {
+fn slope(room: Room, plan: Plan, pins: Pins, dial: Dial, error: Error) -> Error {
   for steps in [probe_steps, -probe_steps] {
-    probe = plan.nudged(dial, steps)
+    probe = pins.limit(plan, plan.nudged(dial, steps))
     if probe != plan and error_of(room, probe) is some(probed) {
       return (probed - error) / F64(probe.get(dial) - plan.get(dial))
     }
