@@ -1,6 +1,6 @@
 // The round that's being played, the player's plan for it, and whether that has been mailed.
 import extra/undo { History }
-import ./rules/desk { Attempt, first_attempt }
+import ./rules/desk { Draft, first_draft }
 import ./rules/plan { Plan }
 import ./rules/playback
 import ./rules/postmark { award }
@@ -11,23 +11,23 @@ import ./saved
 pub type Phase = planning | mailing | judged
 
 var desk = saved.progress.desk(saved.progress.round)
-pub var history = History<Attempt>.new()
+pub var history = History<Draft>.new()
 pub var phase = Phase.planning
 var is_mid_gesture = false
 var seconds_played = 0.0
 
 pub live round = @desk.round
-pub live plan = @desk.attempt.plan
+pub live plan = @desk.draft.plan
 pub live advice = @desk.advice
 pub live room = @round.puzzle.room
 pub live trial = Trial(@room, @plan)
 pub live frame = if @phase == :mailing { playback.frame_at(@trial, @seconds_played) } else { none }
-pub live earned = if @phase == :judged { award(@round, @desk.attempt) } else { none }
+pub live earned = if @phase == :judged { award(@round, @desk.draft.attempt()) } else { none }
 
 task save_draft {
-  restart on @round, @desk.attempt
+  restart on @round, @desk.draft
 
-  saved.keep_draft(@round, @desk.attempt)
+  saved.keep_draft(@round, @desk.draft)
 }
 
 // This tab's own changes have just been saved, so a draft that differs was made in another. If this
@@ -35,7 +35,7 @@ task save_draft {
 task follow_other_tabs {
   restart on saved.progress.kept_draft(@round)
 
-  if saved.progress.kept_draft(@round) is some(draft) and draft != @desk.attempt { load(@round) }
+  if saved.progress.kept_draft(@round) is some(draft) and draft != @desk.draft { load(@round) }
 }
 
 pub fn open(round: Round) {
@@ -58,7 +58,7 @@ pub fn resume_planning() {
 // All the adjustments up to the next `end_gesture` are undone together.
 pub fn adjust(plan: Plan) {
   if plan == @plan { return }
-  if not @is_mid_gesture { @history.record(@desk.attempt) }
+  if not @is_mid_gesture { @history.record(@desk.draft) }
   @desk.adjust(plan)
   resume_planning()
   @is_mid_gesture = true
@@ -67,23 +67,23 @@ pub fn adjust(plan: Plan) {
 pub fn end_gesture() { @is_mid_gesture = false }
 
 pub fn start_over() {
-  if @desk.attempt != first_attempt(@round) { @history.record(@desk.attempt) }
+  if @desk.draft != first_draft(@round) { @history.record(@desk.draft) }
   @desk.start_over()
   resume_planning()
 }
 
 pub fn step_back() {
-  var attempt = copy @desk.attempt
-  if @history.undo(edit attempt) { restore(attempt) }
+  var draft = copy @desk.draft
+  if @history.undo(edit draft) { restore(draft) }
 }
 
 pub fn step_forward() {
-  var attempt = copy @desk.attempt
-  if @history.redo(edit attempt) { restore(attempt) }
+  var draft = copy @desk.draft
+  if @history.redo(edit draft) { restore(draft) }
 }
 
-fn restore(attempt: Attempt) {
-  @desk.restore(attempt)
+fn restore(draft: Draft) {
+  @desk.restore(draft)
   resume_planning()
 }
 
@@ -94,7 +94,7 @@ pub fn ask_clerk() {
 
 pub fn take_advice() {
   if @advice is not :offered(_) { return }
-  @history.record(@desk.attempt)
+  @history.record(@desk.draft)
   @desk.take_advice()
   resume_planning()
 }

@@ -2,7 +2,7 @@
 import json
 import storage
 import widgets/toasts
-import ./rules/desk { Attempt }
+import ./rules/desk { Draft }
 import ./rules/postmark { Postmark }
 import ./rules/progress { Progress }
 import ./rules/rounds { Round }
@@ -16,13 +16,14 @@ live slot = storage.slot(
   storage_key,
   Progress(),
   from_text: salvage.read_whole,
+  to_text: salvage.write,
   on.outside_change: collect_again(),
 )
 
 live watcher = storage.watch(storage_key, on.outside_change: look_for_damage())
 var damaged_text = stored_damage()
 var earned_here: List<Postmark> = []
-var unsaved_drafts = Map<Round, Attempt>()
+var unsaved_drafts = Map<Round, Draft>()
 
 live salvaged = @damaged_text.map(text => salvage.read_pieces(text, known: @slot.value))
 
@@ -33,10 +34,10 @@ task warn_on_opening {
   if @damaged_text is not none { warn() }
 }
 
-pub fn keep_draft(round: Round, attempt: Attempt) {
+pub fn keep_draft(round: Round, draft: Draft) {
   mend()
-  if attempt != @progress.draft(round) { @unsaved_drafts[round] = attempt }
-  @slot.change(it => it.keep_draft(round, attempt))
+  if draft != @progress.draft(round) { @unsaved_drafts[round] = draft }
+  @slot.change(it => it.keep_draft(round, draft))
   finish_saving()
 }
 
@@ -84,7 +85,7 @@ fn finish_saving() {
   if @slot.has_failed and stored_progress() is some(stored) {
     var merged = stored
     for postmark in @postmarks { merged.collect(postmark) }
-    for round, attempt in @unsaved_drafts { merged.keep_draft(round, attempt) }
+    for round, draft in @unsaved_drafts { merged.keep_draft(round, draft) }
 
     // The next visit opens at this tab's round.
     merged.keep_draft(@progress.round, merged.draft(@progress.round))
@@ -102,5 +103,5 @@ fn stored_progress() -> Progress? {
 
   text = try Storage.get(:local, storage_key)
   stored = try json.try_decode<Progress>(text)
-  if json.encode(stored) == text { stored } else { none }
+  if salvage.write(stored) == text { stored } else { none }
 }

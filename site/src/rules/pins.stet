@@ -1,4 +1,5 @@
 // The dials that the player has pinned, which nothing may move.
+import json { Json }
 import ./plan { Dial, Plan }
 
 pub data Pins {
@@ -9,6 +10,8 @@ pub data Pins {
   exit_angle: Bool,
   exit_speed: Bool,
 }
+
+pub Pins is Json
 
 pub const no_pins = Pins {
   aim: false,

@@ -1,6 +1,6 @@
 // What's kept between visits.
 import json { Json }
-import ./desk { Attempt, Desk, first_attempt }
+import ./desk { Attempt, Desk, Draft, first_draft }
 import ./postmark { Postmark, award }
 import ./rounds { Round }
 
@@ -8,7 +8,7 @@ import ./rounds { Round }
 // back, so editing what's saved can't forge one.
 pub type Progress {
   pub readonly round: Round = :front_counter,
-  drafts: Map<Round, Attempt> = Map(),
+  drafts: Map<Round, Draft> = Map(),
   best: Map<Round, Attempt> = Map(),
 }
   // No change loses a postmark, or swaps it for a worse one.
@@ -34,25 +34,23 @@ spec fn is_as_good(kept: Postmark?, other: Postmark) -> Bool {
 
 pub fn Progress.new() -> Progress { Progress {} }
 
-pub fn Progress.kept_draft(self, round: Round) -> Attempt? { @drafts.get(round) }
+pub fn Progress.kept_draft(self, round: Round) -> Draft? { @drafts.get(round) }
 
-pub fn Progress.draft(self, round: Round) -> Attempt {
-  @kept_draft(round) else first_attempt(round)
-}
+pub fn Progress.draft(self, round: Round) -> Draft { @kept_draft(round) else first_draft(round) }
 
 pub fn Progress.desk(self, round: Round) -> Desk {
-  claim result.round == round and result.attempt == @draft(round)
+  claim result.round == round and result.draft == @draft(round)
 
   Desk(round, @draft(round))
 }
 
-pub fn Progress.keep_draft(edit self, round: Round, attempt: Attempt) {
-  claim @round == round and @draft(round) == attempt
+pub fn Progress.keep_draft(edit self, round: Round, draft: Draft) {
+  claim @round == round and @draft(round) == draft
   claim every other: Round { other == round or @draft(other) == (old self).draft(other) }
   claim identical(@best, old @best)
 
   @round = round
-  @drafts[round] = attempt
+  @drafts[round] = draft
 }
 
 pub fn Progress.postmark(self, round: Round) -> Postmark? {
@@ -77,12 +75,7 @@ pub fn Progress.collect(edit self, earned: Postmark) {
 
 // Takes in what could be read of a damaged save. Damage to a round's name can give another round
 // two plans, and then the first counts.
-pub fn Progress.take_in(
-  edit self,
-  open: Round?,
-  drafts: [(Round, Attempt)],
-  postmarks: [Postmark],
-) {
+pub fn Progress.take_in(edit self, open: Round?, drafts: [(Round, Draft)], postmarks: [Postmark]) {
   claim @round == (open else old @round)
   claim every round: Round {
     @kept_draft(round) == match drafts.first_where(draft => draft.0 == round) {

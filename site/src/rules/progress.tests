@@ -20,6 +20,6 @@ test "the best postmark is kept, whichever came first" {
 
 test "a saved attempt that doesn't close its loop is no postmark" {
   var progress = Progress()
-  progress.best[:front_counter] = first_attempt(:front_counter)
+  progress.best[:front_counter] = first_draft(:front_counter).attempt()
   expect progress.postmark(:front_counter) is none
 }

@@ -1,20 +1,29 @@
 // Reads saved progress that may be damaged. It's made of pieces: the open round, each round's plan,
 // and each round's postmark.
 import json { Json }
-import ./desk { Attempt }
+import ./desk { Attempt, Draft }
+import ./pins { Pins, no_pins }
 import ./plan { Plan }
 import ./postmark { award }
 import ./progress { Progress }
 import ./rounds { Round }
 
-// A Progress and an Attempt as they're saved, but with no defaults. The page writes every field, so
-// a default could only be a guess at a damaged one, and would turn a blue postmark red.
-data Whole is Json { round: Round, drafts: Map<Round, Marked>, best: Map<Round, Marked> }
+// A Progress, an Attempt and a Draft as they're saved, but with no defaults. A default could only
+// be a guess at a damaged field, and would turn a blue postmark red.
+data Whole is Json { round: Round, drafts: Map<Round, json.RawJson>, best: Map<Round, Marked> }
 data Marked is Json { plan: Plan, is_assisted: Bool }
+data Pinned is Json { plan: Plan, pins: Pins, is_assisted: Bool }
+
+// A plan that has no pins is saved just as it was before there were any.
+pub fn write(progress: Progress) -> Text {
+  json.encode(progress).replace("\"pins\":{json.encode(no_pins)},", "")
+}
 
 // It's none unless every piece can be read.
 pub fn read_whole(text: Str) -> Progress? {
-  if json.try_decode<Whole>(text) is none { none } else { json.try_decode<Progress>(text) }
+  whole = try json.try_decode<Whole>(text)
+  if whole.drafts.any((_, draft) => read_draft(draft.text()) is none) { return none }
+  json.try_decode<Progress>(text)
 }
 
 // Keeps every piece that can be read. The rest are as they were in `known`.
@@ -22,9 +31,11 @@ pub fn read_pieces(text: Str, take known: Progress = Progress()) -> Progress {
   // Text that was edited by hand may have spaces after its names.
   unspaced = text.split(':').map(part => part.trim()).join(":")
   open = open_round(unspaced)
-  drafts = attempts_in(list_named("drafts", "best", unspaced))
-  best = attempts_in(list_named("best", "drafts", unspaced))
-  known.take_in(open, drafts, best.filter_map(((round, attempt)) => award(round, attempt)))
+  drafts = pieces_in(list_named("drafts", "best", unspaced))
+    .filter_map(((round, piece)) => (round, try read_draft(piece.text())))
+  best = pieces_in(list_named("best", "drafts", unspaced))
+    .filter_map(((round, piece)) => award(round, try read_attempt(piece.text())))
+  known.take_in(open, drafts, best)
   known
 }
 
@@ -54,9 +65,21 @@ fn torn_list(text: Str, own_heading: Str, other_heading: Str) -> Text {
 
 // Each piece is in square brackets, and has none inside it. So it can be found without reading any
 // of the others.
-fn attempts_in(list: Str) -> List<(Round, Attempt)> {
-  list.split('[').filter_map(part => {
-    (round, marked) = try json.try_decode<(Round, Marked)>("[{part.cut(']').0}]")
-    (round, Attempt { plan: marked.plan, is_assisted: marked.is_assisted })
-  })
+fn pieces_in(list: Str) -> List<(Round, json.RawJson)> {
+  list.split('[').filter_map(part => json.try_decode<(Round, json.RawJson)>("[{part.cut(']').0}]"))
+}
+
+fn read_attempt(text: Str) -> Attempt? {
+  marked = try json.try_decode<Marked>(text)
+  Attempt { plan: marked.plan, is_assisted: marked.is_assisted }
+}
+
+fn read_draft(text: Str) -> Draft? {
+  if json.try_decode<Pinned>(text) is some(pinned) {
+    return Draft { plan: pinned.plan, pins: pinned.pins, is_assisted: pinned.is_assisted }
+  }
+
+  // It has no pins only if it has no other field, which could be pins with a damaged name or value.
+  marked = json.decode_strict<Marked>(text) catch _ { return none }
+  Draft { plan: marked.plan, is_assisted: marked.is_assisted }
 }

@@ -2,16 +2,32 @@ fn solved(round: Round, is_assisted: Bool) -> (Round, Attempt) {
   (round, Attempt { plan: round.puzzle.known_loop, is_assisted })
 }
 
+fn drafted(round: Round, is_assisted: Bool, pins: Pins) -> (Round, Draft) {
+  (round, Draft { plan: round.puzzle.known_loop, pins, is_assisted })
+}
+
 // Every plan closes its loop, so one that's mistaken for a postmark would earn it.
-const drafts = [solved(:pillar_box, true), solved(:front_counter, true), solved(:forwarding, false)]
+const drafts = [
+  drafted(:pillar_box, true, no_pins),
+  drafted(:front_counter, true, no_pins.toggled(:exit_tick)),
+  drafted(:forwarding, false, no_pins.toggled(:aim).toggled(:exit_speed)),
+]
 
 const best = [
   solved(:front_counter, false), solved(:express_lane, true), solved(:dead_letters, false),
 ]
 
 fn sample() -> Text {
-  json.fill(`{"round":"forwarding","drafts":?,"best":?}`, drafts.map(it => it), best.map(it => it))
+  as_saved(
+    json.fill(
+      `{"round":"forwarding","drafts":?,"best":?}`,
+      drafts.map(it => it),
+      best.map(it => it),
+    )
+  )
 }
+
+fn as_saved(text: Str) -> Text { text.replace("\"pins\":{json.encode(no_pins)},", "") }
 
 // Whether a piece of the sample lies wholly outside the bytes in `from..to`.
 fn is_untouched(piece: Str, from: Int, to: Int) -> Bool {
@@ -28,9 +44,14 @@ fn check_damage(from: Int, to: Int, replacement: Str) {
 
   kept_drafts = Round.all.filter_map(round => (round, try kept.kept_draft(round)))
   kept_best = Round.all.filter_map(round => (round, (try kept.postmark(round)).attempt))
-  for (saved, found) in [(drafts, kept_drafts), (best, kept_best)] {
-    expect found.all(piece => saved.has(piece))
-    expect saved.all(piece => found.has(piece) or not is_untouched(json.encode(piece), from, to))
+  check_list(drafts, kept_drafts, from, to)
+  check_list(best, kept_best, from, to)
+}
+
+fn check_list<T: Json + Equal>(saved: [T], found: [T], from: Int, to: Int) {
+  expect found.all(piece => saved.has(piece))
+  for piece in saved {
+    expect found.has(piece) or not is_untouched(as_saved(json.encode(piece)), from, to)
   }
 }
 
@@ -53,7 +74,8 @@ test "a list whose name is damaged is dropped, and isn't taken for the other" {
   (whole, no_drafts, no_best) =
     (sample(), sample().replace(`"drafts":`, damaged), sample().replace(`"best":`, damaged))
   expect read_whole(no_drafts) is none and read_whole(no_best) is none
-  expect some(read_pieces(no_drafts)) == read_whole(whole.replace(json.encode(drafts), "[]"))
+  expect some(read_pieces(no_drafts))
+    == read_whole(whole.replace(as_saved(json.encode(drafts)), "[]"))
   expect some(read_pieces(no_best)) == read_whole(whole.replace(json.encode(best), "[]"))
 }
 
@@ -66,21 +88,41 @@ test "a postmark that's been given another round's name doesn't cost that round 
 }
 
 test "whatever the page saves is read back, whole or piece by piece" (
-  plans: List<(Round, Attempt)>,
+  plans: List<(Round, Draft)>,
   mailed: List<(Round, Bool)>,
 ) {
   var progress = Progress()
-  for (round, attempt) in plans { progress.keep_draft(round, attempt) }
+  for (round, draft) in plans { progress.keep_draft(round, draft) }
   for (round, is_assisted) in mailed {
     progress.collect(award(round, solved(round, is_assisted).1) else panic("the loop isn't closed"))
   }
 
-  text = json.encode(progress)
+  text = write(progress)
   expect read_whole(text) == some(progress)
   expect read_pieces(text) == progress and read_pieces(json.pretty(text) + "?") == progress
 }
 
 test "a plan that's damaged into the shape of the open round doesn't change that" {
-  text = sample().replace(json.encode(drafts[0]), `{"round":"express_lane"}`) + each("", "?")
+  text =
+    sample().replace(as_saved(json.encode(drafts[0])), `{"round":"express_lane"}`) + each("", "?")
   expect read_pieces(text).round == :forwarding
+}
+
+test "pins that can't be read drop their plan, and are never taken for no pins" {
+  pins = json.encode(drafts[1].1.pins)
+  damaged = each(
+    `"pins":null`,
+    `"pins":{}`,
+    `"pins":[]`,
+    `"pins":["exit_tick"]`,
+    `"pins":false`,
+    "\"pans\":{pins}",
+    "\"pins\":{pins.replace("true", "null")}",
+    "\"pins\":{pins.replace("true", "tru")}",
+    "\"pins\":{pins.replace("exit_tick", "exit_tock")}",
+  )
+
+  text = sample().replace("\"pins\":{pins}", damaged)
+  expect read_whole(text) is none
+  expect some(read_pieces(text)) == read_whole(sample().replace(json.encode(drafts[1]) + ",", ""))
 }
