@@ -22,7 +22,7 @@ import ./views/verdict { Verdict }
 // What's saved changes only in these two ways.
 claim never uses Storage.set except [saved.keep_draft, saved.collect]
 
-// Only Undo and Redo can put back a plan along with a mark of their own.
+// Only Undo and Redo can put back a plan along with pins and a mark of their own.
 claim never uses Desk.restore except [game.step_back, game.step_forward]
 
 // A new desk has a saved plan and its mark, so making one is no way to shed the mark.

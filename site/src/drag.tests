@@ -64,3 +64,23 @@ test "a second finger doesn't steer, and an interrupted touch lets go" {
   pull(tab, (800.0, 400.0), (700.0, 300.0))
   expect throw(tab) == ["5.0°", "350 cm/s"]
 }
+
+// The first plan's arrow ends at (389, 329.7).
+test "an arrow whose angle is pinned changes only its speed" {
+  (to, speed) = each(((470.0, 340.0), "250 cm/s"), ((620.0, 470.0), "300 cm/s"))
+  tab = open_tab("/")
+  tab.click("Round 2")
+  tab.click("Pin Throw angle")
+  pull(tab, (389.0, 329.7), to)
+  expect throw(tab) == ["−25.0°", speed]
+}
+
+test "a drag that could only move pinned dials leaves the offer, and is no step to undo" {
+  tab = open_express_lane()
+  tab.click("Pin Exit position")
+  tab.click("Assist")
+  pull(tab, (0.0, 330.0), (40.0, 400.0))
+  expect tab.value("Exit position") == "-40" and tab.is_visible("Apply")
+  tab.click("Undo")
+  expect tab.is_enabled("Exit position")
+}

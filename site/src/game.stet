@@ -1,7 +1,7 @@
 // The round that's being played, the player's plan for it, and whether that has been mailed.
 import extra/undo { History }
 import ./rules/desk { Draft, first_draft }
-import ./rules/plan { Plan }
+import ./rules/plan { Dial, Plan }
 import ./rules/playback
 import ./rules/postmark { award }
 import ./rules/rounds { Round }
@@ -18,6 +18,7 @@ var seconds_played = 0.0
 
 pub live round = @desk.round
 pub live plan = @desk.draft.plan
+pub live pins = @desk.draft.pins
 pub live advice = @desk.advice
 pub live room = @round.puzzle.room
 pub live trial = Trial(@room, @plan)
@@ -57,7 +58,7 @@ pub fn resume_planning() {
 
 // All the adjustments up to the next `end_gesture` are undone together.
 pub fn adjust(plan: Plan) {
-  if plan == @plan { return }
+  if @pins.limit(@plan, plan) == @plan { return }
   if not @is_mid_gesture { @history.record(@desk.draft) }
   @desk.adjust(plan)
   resume_planning()
@@ -65,6 +66,13 @@ pub fn adjust(plan: Plan) {
 }
 
 pub fn end_gesture() { @is_mid_gesture = false }
+
+// A parcel that's on its way goes on, since its run hasn't changed.
+pub fn toggle_pin(dial: Dial) {
+  @history.record(@desk.draft)
+  @desk.toggle_pin(dial)
+  end_gesture()
+}
 
 pub fn start_over() {
   if @desk.draft != first_draft(@round) { @history.record(@desk.draft) }

@@ -1,6 +1,7 @@
 // The clerk's reply to the assist button.
 import ../game
 import ../rules/assist { Offer }
+import ../rules/pins { no_pins }
 import ../rules/plan { Dial }
 import ./units
 import ./wording
@@ -10,6 +11,9 @@ pub view ClerksNote() {
     match game.advice {
       :not_asked => {}
       :offered(offer) => <Suggestion offer={offer}/>
+      :nothing_better if game.pins != no_pins => {
+        <p class="note">"The clerk found nothing better with those dials pinned."</p>
+      }
       :nothing_better => <p class="note">"None of the clerk’s trial runs did better than this."</p>
     }
   </div>

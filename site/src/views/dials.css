@@ -10,7 +10,7 @@ legend {
 
 .slider {
   display: grid;
-  grid-template-columns: 5rem auto minmax(0, 1fr) auto 4rem;
+  grid-template-columns: auto 4.6rem 4.5rem auto minmax(0, 1fr) auto;
   align-items: center;
   font-size: 0.8rem;
   white-space: nowrap;
@@ -28,7 +28,14 @@ button {
   color: var(--tint);
 }
 
-button:hover { background: #0001; }
+button:enabled:hover { background: #0001; }
+button:disabled { opacity: 0.3; }
+
+/* A pin lies on its side until it's pushed in. */
+.pin { color: var(--muted-foreground); }
+.pin :global(svg) { width: 0.9rem; height: 0.9rem; rotate: 45deg; }
+.pin[aria-pressed=true] { color: var(--tint); }
+.pin[aria-pressed=true] :global(svg) { fill: currentColor; rotate: none; }
 
 .collides { --prospect: #e0b455; }
 .goes_in { --prospect: #3c9d6c; }
@@ -58,6 +65,7 @@ input {
   cursor: pointer;
 }
 
+input:disabled { --tint: #7d7565; opacity: 0.6; cursor: not-allowed; }
 input::-webkit-slider-runnable-track { height: 20px; background: none; }
 input::-moz-range-track { background: none; }
 
@@ -105,9 +113,10 @@ input::-moz-range-thumb {
 /* On a phone or a tall screen, each slider gets a line of its own, and so a finer touch. */
 @media (max-width: 30rem), (min-width: 56rem) and (min-height: 49rem) {
   .slider { grid-template-columns: auto minmax(0, 1fr) auto; }
-  label { grid-area: 1 / 1 / 2 / 4; }
-  .setting { grid-area: 1 / 1 / 2 / 4; justify-self: end; }
-  label, .setting { margin-bottom: -0.35rem; }
+  label { grid-area: 1 / 2 / 2 / 4; justify-self: start; }
+  .setting { grid-area: 1 / 2 / 2 / 4; justify-self: end; }
+  .pin { height: 1.5rem; }
+  .pin, label, .setting { margin-block: -0.1rem -0.3rem; }
 }
 
 @media (pointer: coarse) {

@@ -29,9 +29,19 @@ pub view Dials() {
 view Slider(dial: Dial) {
   live name = units.dial_name(dial)
   live setting = game.plan.get(dial)
+  live is_pinned = game.pins.has(dial)
 
   <div class="slider {dial.name}">
+    <button
+      class="plain pin"
+      aria-label="Pin {@name}"
+      aria-pressed={@is_pinned}
+      on.click={game.toggle_pin(dial)}
+    >
+      <Icon name={icons.pin}/>
+    </button>
     <label for="dial-{dial.name}">{@name}</label>
+    <span class="setting">{units.setting(dial, @setting)}</span>
     <Stepper dial={dial} step={-1} aria-label="{@name} down"/>
     <div class="groove">
       <Prospects dial={dial}/>
@@ -41,13 +51,13 @@ view Slider(dial: Dial) {
         min={dial.low}
         max={dial.high}
         value={@setting}
+        disabled={@is_pinned}
         aria-valuetext={units.setting(dial, @setting)}
         on.input={game.adjust(game.plan.turned(dial, value))}
         on.change={game.end_gesture()}
       />
     </div>
     <Stepper dial={dial} step={1} aria-label="{@name} up"/>
-    <span class="setting">{units.setting(dial, @setting)}</span>
   </div>
 }
 
@@ -67,6 +77,13 @@ view Stepper(dial: Dial, step: Int, ...button) {
     }
   }
 
+  // A button that's disabled may never hear that it was let go.
+  task let_go_when_pinned {
+    run while game.pins.has(dial)
+
+    @is_held = false
+  }
+
   // The click that ends a long press isn't another step, but one from the keyboard always is.
   fn click(event: PointerEvent) {
     if event.click_count == 0 or not @has_repeated { game.adjust(game.plan.nudged(dial, step)) }
@@ -81,8 +98,9 @@ view Stepper(dial: Dial, step: Int, ...button) {
   <button
     ...
     class="plain"
+    disabled={game.pins.has(dial)}
     on.pointerdown={
-      @is_held = event.button == 0
+      @is_held = event.button == 0 and not game.pins.has(dial)
       @has_repeated = false
     }
     on.pointerup={let_go()}

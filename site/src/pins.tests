@@ -1,0 +1,155 @@
+import random
+import test_tabs { BrowserTab, css, open_tab, wait }
+import ./rules/plan { Dial }
+import ./steps { open_plan, open_saved, saved_attempt, saved_text }
+import ./views/units { dial_name }
+
+with test_tabs
+
+const note = css(".note")
+const nothing_better = "The clerk found nothing better with those dials pinned."
+const warning = "Some of your saved progress couldn't be read."
+
+fn pinned(tab: BrowserTab) -> List<Text> { tab.texts(css(".pin[aria-pressed=true] + label")) }
+
+fn pin_all_but(tab: BrowserTab, unpinned: Dial) {
+  for dial in Dial.all.filter(dial => dial != unpinned) { tab.click("Pin {dial_name(dial)}") }
+}
+
+test "a pinned dial's slider and buttons are out of use until it's unpinned" {
+  name = dial_name(each(Dial.all))
+  controls = ["{name}", "{name} down", "{name} up"]
+  tab = open_tab("/")
+  tab.click("Pin {name}")
+  expect pinned(tab) == [name] and controls.all(control => tab.is_disabled(control))
+  tab.click("Pin {name}")
+  expect pinned(tab).is_empty() and controls.all(control => tab.is_enabled(control))
+}
+
+test "a button that's pinned while it's held doesn't run on once it's unpinned" {
+  tab = open_tab("/")
+  tab.hover("Exit time down")
+  tab.pointer_down()
+  tab.press_in("Pin Exit time", "enter")
+  wait(1s)
+  tab.press_in("Pin Exit time", "enter")
+  wait(1s)
+  expect tab.value("Exit time") == "50"
+}
+
+test "a pin withdraws the offer, and the clerk then leaves that dial alone" {
+  tab = open_tab("/")
+  tab.click("Assist")
+  tab.click("Pin Exit time")
+  expect tab.count(note) == 0
+  tab.click("Assist")
+  expect not tab.has_text(note, "Exit time")
+  tab.click("Apply")
+  percent = tab.texts(css(".mismatch"))[0].replace("%", "").to_int() else panic("it now misses")
+  expect percent < 225 and tab.value("Exit time") == "50" and pinned(tab) == ["Exit time"]
+
+  tab.click("Undo")
+  pin_all_but(tab, :exit_tick)
+  tab.click("Assist")
+  expect tab.texts(note) == [nothing_better]
+  tab.click("Pin Exit time")
+  expect tab.count(note) == 0
+}
+
+test "with one dial unpinned, the clerk finds a gain of a single step" {
+  tab = open_plan(5, [260, 220, 94, -49, 220, 400])
+  pin_all_but(tab, :aim)
+  tab.click("Assist")
+  expect tab.texts(css(".note li")) == ["Throw angle 26.0° → 25.9°"]
+  expect tab.texts(css(".promise strong")) == ["79%", "71%"]
+  tab.click("Apply")
+  tab.click("Assist")
+  expect tab.texts(note) == [nothing_better]
+}
+
+test "pins belong to their round's plan, in every tab, and come back with Undo" {
+  tab = open_tab("/")
+  tab.type("Exit time", "-28")
+  second = open_tab("/")
+  tab.click("Pin Exit time")
+  expect pinned(second) == ["Exit time"]
+  second.click("Round 2")
+  expect pinned(second).is_empty()
+  second.click("Round 1")
+  tab.reload()
+  expect pinned(tab) == ["Exit time"]
+  tab.click("Start over")
+  expect tab.value("Exit time") == "50" and pinned(tab).is_empty() and pinned(second).is_empty()
+  tab.click("Undo")
+  expect tab.value("Exit time") == "-28" and pinned(tab) == ["Exit time"]
+}
+
+test "a pin doesn't call back a parcel, and isn't saved with its postmark" {
+  tab = open_tab("/")
+  tab.type("Exit time", "-28")
+  for button in ["Mail it", "Pin Exit time", "Skip"] { tab.click(button) }
+  expect tab.texts(css(".sorter")) == ["Sorted by hand"]
+  text = tab.stored(:local, "progress") else panic("nothing was saved")
+  expect text.contains("\"best\":[{saved_attempt("front_counter", [120, 404, -28, 21, 11, 382])}]")
+}
+
+test "an album from before pins opens as it was, and damaged pins cost only their own plan" {
+  loops = [
+    saved_attempt("front_counter", [120, 404, -28, 21, 11, 382]),
+    saved_attempt("return_to_sender", [76, 158, 152, 44, -166, 441]),
+  ]
+
+  tab = open_saved(saved_text("return_to_sender", loops, loops))
+  expect tab.value("Exit angle") == "-166" and tab.is_visible("Postmarks 2/7")
+  expect pinned(tab).is_empty() and not tab.is_visible(warning)
+  expect tab.stored(:local, "progress") == some(saved_text("return_to_sender", loops, loops))
+
+  for button in ["Pin Exit angle", "Round 1 (postmarked)", "Pin Exit time"] { tab.click(button) }
+  text = tab.stored(:local, "progress") else panic("nothing was saved")
+  tab.close()
+  newer = open_saved(text.replace(`"exit_angle":true`, each(`"exit_angle":7`, `"exit_angle":t`)))
+  expect newer.is_visible(warning) and newer.is_visible("Postmarks 2/7")
+  expect newer.value("Exit time") == "-28" and pinned(newer) == ["Exit time"]
+  newer.click("Round 3 (postmarked)")
+  expect newer.value("Exit angle") == "100" and pinned(newer).is_empty()
+}
+
+// Each dial's setting, and whether it's pinned.
+fn dials(tab: BrowserTab) -> List<(Text, Bool)> {
+  names = pinned(tab)
+  Dial.all.map(dial => (tab.value(dial_name(dial)), names.has(dial_name(dial))))
+}
+
+test "whatever is pressed, no dial moves while it stays pinned, and Undo retraces each step" {
+  set_time_limit(3m)
+  var rng = random.new(each(1..=3))
+  tab = open_tab("/")
+  var states = List.filled(1, dials(tab)), at = 0
+  for _ in 0..30 {
+    name = dial_name(Dial.all[rng.below(6)])
+    buttons = ["Pin {name}", "Pin {name}", "{name} up", "Assist", "Undo", "Redo", "Start over"]
+    button = buttons[rng.below(buttons.size)]
+    if tab.is_disabled(button) { continue }
+    tab.click(button)
+    if tab.is_visible("Apply") { tab.click("Apply") }
+
+    now = dials(tab)
+    for i, (setting, was_pinned) in states[at] {
+      if was_pinned and now[i].1 { expect now[i].0 == setting }
+    }
+
+    if button == "Undo" {
+      at -= 1
+    } else if button == "Redo" {
+      at += 1
+    } else if now != states[at] {
+      at += 1
+      states.truncate(at)
+      states.push(now)
+    }
+
+    expect now == states[at]
+    expect tab.is_disabled("Undo") == (at == 0)
+      and tab.is_disabled("Redo") == (at + 1 == states.size)
+  }
+}
