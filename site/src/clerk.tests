@@ -1,16 +1,15 @@
 import test_tabs { css, open_tab }
-import ./steps { open_plan, plan_square_hit }
+import ./steps { figures, open_plan, plan_square_hit }
 
 with test_tabs
 
-const settings = css(".setting")
 const note = css(".note")
 
 test "an offer changes nothing until it's applied, and then does just what it said" {
   tab = open_tab("/")
-  before = tab.texts(settings)
+  before = figures(tab)
   tab.click("Assist")
-  expect tab.texts(settings) == before
+  expect figures(tab) == before
   expect tab.texts(css(".note li")) == ["Exit time 0.50 s → −0.40 s"]
   [from, to] = tab.texts(css(".promise strong")) else panic("it made no promise")
   expect tab.texts(css(".mismatch")) == [from]
@@ -22,7 +21,7 @@ test "an offer changes nothing until it's applied, and then does just what it sa
   expect tab.attribute(css(".course.younger"), "d") == advised_path
   expect tab.count(note) == 0 and tab.is_focused("Assist")
   tab.click("Undo")
-  expect tab.texts(settings) == before
+  expect figures(tab) == before
 }
 
 test "an offer can be turned down" {

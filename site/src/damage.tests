@@ -5,7 +5,7 @@ import test_tabs { BrowserTab, css, open_blank_tab, open_tab, wait }
 import ./rules/plan { Dial }
 import ./rules/progress { Progress }
 import ./rules/rounds { Round }
-import ./steps { open_saved, saved_attempt, saved_text }
+import ./steps { figures, open_saved, saved_attempt, saved_text }
 
 with test_tabs
 
@@ -36,7 +36,7 @@ test "a plan that's out of range is dropped, and all else is kept" {
   expect tab.texts(title) == ["Forwarding"] and inks(tab) == ["red", "blue"]
   expect tab.is_visible(warning)
   tab.click("Round 3")
-  expect tab.texts(css(".setting")) == ["7.6°", "158 cm/s", "1.52 s", "44 cm", "10.0°", "300 cm/s"]
+  expect figures(tab) == ["7.6°", "158 cm/s", "1.52 s", "44 cm", "10.0°", "300 cm/s"]
 
   tab.type("Exit time", "34")
   tab.reload()

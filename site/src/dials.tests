@@ -2,7 +2,7 @@ import test_tabs { BrowserTab, css, open_tab, wait }
 import ./rules/plan { Dial }
 import ./rules/rounds { Round }
 import ./rules/trial { Trial }
-import ./steps { open_plan, plan_square_hit }
+import ./steps { figures, open_plan, plan_square_hit }
 
 with test_tabs
 
@@ -14,8 +14,7 @@ test "each slider sets its own number, and shows it in its own unit" {
   tab.type("Exit position", "-60")
   tab.type("Exit angle", "3")
   tab.type("Exit speed", "555")
-  expect tab.texts(css(".setting"))
-    == ["−12.5°", "200 cm/s", "−0.05 s", "−60 cm", "0.3°", "555 cm/s"]
+  expect figures(tab) == ["−12.5°", "200 cm/s", "−0.05 s", "−60 cm", "0.3°", "555 cm/s"]
   expect tab.attribute(css(".parcel.older"), "transform") == some("translate(0 300) scale(1)")
 }
 
@@ -26,7 +25,7 @@ test "the buttons beside a slider move it a step, and stop at its end" {
   tab.type("Exit position", "89")
   tab.click("Exit position up")
   tab.click("Exit position up")
-  expect tab.texts(css(".exit_place .setting")) == ["90 cm"]
+  expect tab.value("Exit position setting") == "90 cm"
 }
 
 test "a button that's held down repeats until it's let go, and is undone in one step" {

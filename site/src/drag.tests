@@ -1,4 +1,5 @@
 import test_tabs { BrowserTab, css, open_tab }
+import ./steps { figures }
 
 with test_tabs
 
@@ -21,7 +22,7 @@ fn pull(tab: BrowserTab, from: (F64, F64), to: (F64, F64)) {
   tab.pointer_up()
 }
 
-fn throw(tab: BrowserTab) -> List<Text> { tab.texts(css(".younger .setting")) }
+fn throw(tab: BrowserTab) -> List<Text> { figures(tab)[..2] }
 
 test "dragging the red arrow aims the throw, and is one step to undo" {
   tab = open_express_lane()
@@ -37,7 +38,7 @@ test "the older self slides along its mouth, and its arrow aims it" {
   tab.type("Exit angle", "0")
   pull(tab, (0.0, 330.0), (40.0, 400.0))
   pull(tab, (202.0, 400.0), (120.0, 310.0))
-  expect tab.texts(css(".older .setting")) == ["0.27 s", "30 cm", "−36.9°", "300 cm/s"]
+  expect figures(tab)[2..] == ["0.27 s", "30 cm", "−36.9°", "300 cm/s"]
 }
 
 test "Shift slows a drag to a fifth" {

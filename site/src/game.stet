@@ -67,6 +67,13 @@ pub fn adjust(plan: Plan) {
 
 pub fn end_gesture() { @is_mid_gesture = false }
 
+// An adjustment that's a step to undo by itself.
+pub fn adjust_once(plan: Plan) {
+  end_gesture()
+  adjust(plan)
+  end_gesture()
+}
+
 // A parcel that's on its way goes on, since its run hasn't changed.
 pub fn toggle_pin(dial: Dial) {
   @history.record(@desk.draft)

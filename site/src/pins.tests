@@ -1,7 +1,7 @@
 import random
 import test_tabs { BrowserTab, css, open_tab, wait }
 import ./rules/plan { Dial }
-import ./steps { open_plan, open_saved, saved_attempt, saved_text }
+import ./steps { enter, open_plan, open_saved, saved_attempt, saved_text }
 import ./views/units { dial_name }
 
 with test_tabs
@@ -16,9 +16,9 @@ fn pin_all_but(tab: BrowserTab, unpinned: Dial) {
   for dial in Dial.all.filter(dial => dial != unpinned) { tab.click("Pin {dial_name(dial)}") }
 }
 
-test "a pinned dial's slider and buttons are out of use until it's unpinned" {
+test "a pinned dial's slider, buttons and figure are out of use until it's unpinned" {
   name = dial_name(each(Dial.all))
-  controls = ["{name}", "{name} down", "{name} up"]
+  controls = ["{name}", "{name} down", "{name} up", "{name} setting"]
   tab = open_tab("/")
   tab.click("Pin {name}")
   expect pinned(tab) == [name] and controls.all(control => tab.is_disabled(control))
@@ -65,6 +65,11 @@ test "with one dial unpinned, the clerk finds a gain of a single step" {
   tab.click("Apply")
   tab.click("Assist")
   expect tab.texts(note) == [nothing_better]
+
+  // Typing the old setting back doesn't clear the mark.
+  enter(tab, "Throw angle", "26")
+  for button in ["Mail it", "Skip"] { tab.click(button) }
+  expect tab.has_text(css(".receipt"), "79%") and tab.texts(css(".sorter")) == ["Clerk assisted"]
 }
 
 test "pins belong to their round's plan, in every tab, and come back with Undo" {

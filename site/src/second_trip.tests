@@ -5,7 +5,7 @@ import ./rules/plan { Dial, Plan }
 import ./rules/room { Room }
 import ./rules/rounds { Round }
 import ./rules/vector { Vector }
-import ./steps { open_plan, set_dials }
+import ./steps { figures, open_plan, set_dials }
 
 with test_tabs
 
@@ -92,5 +92,5 @@ test "the label doesn't get in the way of dragging" {
   tab.pointer_down()
   tab.point_at(css(".stage"), 380.0, 320.0)
   tab.pointer_up()
-  expect tab.texts(css(".younger .setting")) == ["9.0°", "250 cm/s"]
+  expect figures(tab)[..2] == ["9.0°", "250 cm/s"]
 }

@@ -4,6 +4,7 @@ import random
 import test_tabs { BrowserTab, css, open_tab }
 import ./rules/progress { Progress }
 import ./rules/rounds { Round }
+import ./steps { figures }
 
 with test_tabs
 
@@ -56,7 +57,7 @@ fn mail(tab: BrowserTab, edit model: Model) {
 }
 
 fn take_step(tab: BrowserTab, edit model: Model, step: Step) {
-  (settings, mark) = (tab.texts(css(".setting")), model.marks[model.round])
+  (settings, mark) = (figures(tab), model.marks[model.round])
   match step {
     :apply | :decline => {
       tab.click("Assist")
@@ -66,7 +67,7 @@ fn take_step(tab: BrowserTab, edit model: Model, step: Step) {
     }
     :nudge => {
       tab.click("Throw speed up")
-      if tab.texts(css(".setting")) != settings { model.change(mark) }
+      if figures(tab) != settings { model.change(mark) }
     }
     :solve => if model.round == 0 {
       set_dial(tab, edit model, "Exit time", "-20")
@@ -86,7 +87,7 @@ fn take_step(tab: BrowserTab, edit model: Model, step: Step) {
     }
     :start_over => {
       tab.click("Start over")
-      if mark or tab.texts(css(".setting")) != settings { model.change(false) }
+      if mark or figures(tab) != settings { model.change(false) }
     }
     :switch => {
       model.open(1 - model.round)

@@ -1,5 +1,6 @@
 // Steps that several of the page's tests take.
-import test_tabs { BrowserTab, open_blank_tab, open_tab }
+import test_tabs { BrowserTab, css, open_blank_tab, open_tab }
+import ./rules/plan { Dial }
 
 // In Express Lane, this throws straight up from (470, 470) at 150 cm/s, and lets the older self out
 // straight across from (0, 320). At 410 cm/s it hits squarely, a second after the throw. The parcel
@@ -21,6 +22,16 @@ pub fn plan_square_hit() -> BrowserTab {
 pub fn set_dials(tab: BrowserTab, settings: [Int]) {
   names = ["Throw angle", "Throw speed", "Exit time", "Exit position", "Exit angle", "Exit speed"]
   for i, name in names { tab.type(name, "{settings[i]}") }
+}
+
+// The figures beside the sliders.
+pub fn figures(tab: BrowserTab) -> List<Text> {
+  Dial.all.map(dial => tab.value(css(".{dial.name} .setting")))
+}
+
+pub fn enter(tab: BrowserTab, dial_name: Str, text: Str) {
+  tab.type("{dial_name} setting", text)
+  tab.press("enter")
 }
 
 pub fn open_plan(round: Int, settings: [Int]) -> BrowserTab {

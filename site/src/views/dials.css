@@ -17,7 +17,21 @@ legend {
 }
 
 label { font-size: inherit; font-weight: 400; }
-.setting { font-family: var(--font-figures); text-align: end; }
+
+.setting {
+  width: 4.5rem;
+  height: 1.25rem;
+  min-height: 0;
+  padding: 0 0.2rem;
+  border: 1px solid #ddd3bb;
+  border-radius: 4px;
+  background: #fffcf3;
+  box-shadow: none;
+  font: 1em var(--font-figures);
+  text-align: end;
+}
+
+.setting:disabled { border-color: transparent; background: none; color: inherit; opacity: 1; }
 
 button {
   display: grid;
@@ -54,7 +68,7 @@ button:disabled { opacity: 0.3; }
 
 .groove path { fill: var(--prospect); stroke: var(--prospect); vector-effect: non-scaling-stroke; }
 
-input {
+.groove input {
   position: relative;
   width: 100%;
   height: 1.75rem;
@@ -65,11 +79,11 @@ input {
   cursor: pointer;
 }
 
-input:disabled { --tint: #7d7565; opacity: 0.6; cursor: not-allowed; }
-input::-webkit-slider-runnable-track { height: 20px; background: none; }
-input::-moz-range-track { background: none; }
+.groove input:disabled { --tint: #7d7565; opacity: 0.6; cursor: not-allowed; }
+.groove input::-webkit-slider-runnable-track { height: 20px; background: none; }
+.groove input::-moz-range-track { background: none; }
 
-input::-webkit-slider-thumb {
+.groove input::-webkit-slider-thumb {
   appearance: none;
   box-sizing: border-box;
   width: 10px;
@@ -81,7 +95,7 @@ input::-webkit-slider-thumb {
   box-shadow: none;
 }
 
-input::-moz-range-thumb {
+.groove input::-moz-range-thumb {
   box-sizing: border-box;
   width: 10px;
   height: 20px;
@@ -121,5 +135,5 @@ input::-moz-range-thumb {
 
 @media (pointer: coarse) {
   button { width: 2rem; height: 2rem; }
-  input { height: 2rem; }
+  .groove input { height: 2rem; }
 }

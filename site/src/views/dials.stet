@@ -3,6 +3,7 @@ import icons { Icon }
 import ../game
 import ../rules/plan { Dial }
 import ../rules/survey { survey }
+import ./figure { Figure }
 import ./units
 
 pub view Dials() {
@@ -41,7 +42,7 @@ view Slider(dial: Dial) {
       <Icon name={icons.pin}/>
     </button>
     <label for="dial-{dial.name}">{@name}</label>
-    <span class="setting">{units.setting(dial, @setting)}</span>
+    <Figure dial={dial} class="setting"/>
     <Stepper dial={dial} step={-1} aria-label="{@name} down"/>
     <div class="groove">
       <Prospects dial={dial}/>
