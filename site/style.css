@@ -104,6 +104,24 @@ dialog.airmail::backdrop { background: #0a1120aa; }
   padding: 0.75rem 0.85rem;
 }
 
+.toolbar { --gap: 0.25rem; }
+.toolbar button:not(.icon) { padding-inline: 0.5rem; }
+
+/* The chart goes between the floor and the plan if there's room, and otherwise under the floor. */
+@media (min-width: 75rem) {
+  main.charted { --form-width: 23.5rem; max-width: calc(var(--room-width) + 47rem); }
+
+  .charted .office {
+    grid-template-columns: minmax(0, 1fr) 20rem var(--form-width);
+    gap: 0.75rem;
+  }
+}
+
+@media (56rem < width < 75rem) {
+  .charted .office { grid-template-rows: auto 1fr; row-gap: 0.75rem; }
+  .charted .docket { grid-area: 1 / 2 / 3; }
+}
+
 @media (max-width: 56rem) {
   main { padding-inline: 0.5rem; }
   .office { grid-template-columns: minmax(0, 1fr); gap: 0.75rem; }

@@ -2,6 +2,7 @@
 import widgets/tabs
 import widgets/toasts
 import widgets/tooltips
+import ./charting
 import ./commands
 import ./game
 import ./rules/desk { Desk }
@@ -14,6 +15,7 @@ import ./views/dials { Dials }
 import ./views/gauges { Gauges }
 import ./views/help { Help, Legend }
 import ./views/masthead { Masthead }
+import ./views/sorting_chart { SortingChart }
 import ./views/stage { Stage }
 import ./views/timeline { Timeline }
 import ./views/toolbar { Toolbar }
@@ -29,10 +31,11 @@ claim never uses Desk.restore except [game.step_back, game.step_forward]
 claim never uses Desk.new except [Progress.desk]
 
 view Page() {
-  <main class="light" on.keydown={commands.press(event)}>
+  <main class="light" class.charted={charting.is_open} on.keydown={commands.press(event)}>
     <Masthead/>
     <tabs.Panel id="rounds" class="office">
       <SortingRoom/>
+      if charting.is_open { <SortingChart/> }
       <Docket/>
     </tabs.Panel>
     <Dialogs/>

@@ -10,7 +10,7 @@ legend {
 
 .slider {
   display: grid;
-  grid-template-columns: auto 4.6rem 4.5rem auto minmax(0, 1fr) auto;
+  grid-template-columns: auto 5rem auto auto minmax(0, 1fr) auto;
   align-items: center;
   font-size: 0.8rem;
   white-space: nowrap;
@@ -19,7 +19,7 @@ legend {
 label { font-size: inherit; font-weight: 400; }
 
 .setting {
-  width: 4.5rem;
+  width: calc(8ch + 0.7rem);
   height: 1.25rem;
   min-height: 0;
   padding: 0 0.2rem;
@@ -136,4 +136,7 @@ button:disabled { opacity: 0.3; }
 @media (pointer: coarse) {
   button { width: 2rem; height: 2rem; }
   .groove input { height: 2rem; }
+
+  /* A phone would zoom in on a field whose writing is any smaller. */
+  .setting { height: 1.5rem; font-size: 1rem; }
 }

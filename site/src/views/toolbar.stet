@@ -1,12 +1,19 @@
 import icons { Icon }
+import ../charting
 import ../game
 
 pub view Toolbar() {
-  <div class="row">
+  fn toggle_chart() {
+    charting.set_open(not charting.is_open)
+    if charting.is_open { Window.scroll_into_view("chart") }
+  }
+
+  <div class="row toolbar">
     <button id="assist" data-tip="Ask the clerk for an adjustment" on.click={game.ask_clerk()}>
       <Icon name={icons.concierge_bell}/>
       "Assist"
     </button>
+    <button id="chart-toggle" aria-pressed={charting.is_open} on.click={toggle_chart()}>"Chart"</button>
     <button
       class="ghost icon end"
       aria-label="Undo"

@@ -1,4 +1,5 @@
 // How the page describes a trial.
+import ../rules/chart { Grade }
 import ../rules/trial { Outcome, Trial }
 
 pub fn summary(run: Trial) -> Text {
@@ -20,4 +21,13 @@ pub table mismatch(outcome: Outcome) -> Text {
   :missed(centimeters) => "{centimeters} cm wide"
   :late(centimeters)   => "{centimeters} cm short"
   :jammed              => "jammed"
+}
+
+pub table grade_name(grade: Grade) -> Str {
+  :first_class => "First class"
+  :closed      => "Closed"
+  :goes_in     => "Goes in"
+  :jams        => "Jams"
+  :collides    => "Collides"
+  :nothing     => "No collision"
 }

@@ -1,0 +1,97 @@
+import test_tabs { BrowserTab, css, open_tab }
+
+with test_tabs
+
+// The cells that have a class, as (right, up). Each is drawn as "M{right} {-up} …".
+fn spots(tab: BrowserTab, class: Str) -> List<(Int, Int)> {
+  shapes = tab.attribute(css(".cells .{class}"), "d") else panic("it has no shape")
+  shapes.split('M').filter_map(shape => {
+    [x, y, ..] = shape.split(' ').list() else return none
+    (try x.to_int(), -(try y.to_int()))
+  })
+}
+
+fn going_in(tab: BrowserTab) -> List<(Int, Int)> {
+  [0, 1, 2, 3, 4].flat_map(shade => spots(tab, "goes_in.shade-{shade}"))
+}
+
+fn open_round(number: Int) -> BrowserTab {
+  tab = open_tab("/")
+  tab.click("Round {number}")
+  tab
+}
+
+test "the chart starts at Wide, draws each cell in range once, and marks those that close" {
+  tab = open_round(2)
+  expect tab.texts(css(".plot p"))
+    == ["Throw speed, 20 cm/s a cell →", "Throw angle, 2.0° a cell →"]
+  others = ["first_class", "closed", "jams", "collides", "nothing"]
+  drawn = going_in(tab) + others.flat_map(class => spots(tab, class))
+  expect drawn.size == 500 and Set.of(drawn).size == 500 and drawn.all(spot => spot.0 >= -7)
+
+  (first_class, closed) = (spots(tab, "first_class"), spots(tab, "closed"))
+  expect first_class.size == 2 and first_class.has((11, -7)) and spots(tab, "star") == first_class
+  expect closed.size == 6 and closed.has((-2, -4)) and spots(tab, "dot") == closed
+  expect tab.texts(css(".cell-key li"))[..6]
+    == ["First class", "Closed", "Goes in (darker is closer)", "Jams", "Collides", "No collision"]
+}
+
+test "a cell that goes in is shaded by its mismatch, and the middle follows the plan" {
+  tab = open_tab("/")
+  expect tab.texts(css(".own")) == ["225%"] and spots(tab, "goes_in.shade-1").has((0, 0))
+  tab.type("Exit time", "10")
+  expect tab.texts(css(".own")) == ["116%"] and spots(tab, "goes_in.shade-0").has((0, 0))
+  tab.type("Exit time", "-28")
+  expect tab.texts(css(".own")) == ["6%"] and spots(tab, "first_class").has((0, 0))
+}
+
+test "the two dials are always different" {
+  tab = open_tab("/")
+  tab.type("Across", "Throw speed")
+  tab.click("Near")
+  expect tab.value("Up") == "aim" and tab.is_disabled("Undo")
+  expect tab.texts(css(".plot p")) == ["Throw angle, 0.5° a cell →", "Throw speed, 5 cm/s a cell →"]
+}
+
+test "just the cells that would move a pinned dial are dimmed" {
+  tab = open_round(2)
+  for button in ["Pin Exit time", "Pin Throw angle"] { tab.click(button) }
+  dimmed = spots(tab, "dimmed")
+  expect dimmed.size == 19 * 25 and dimmed.all(spot => spot.0 != 0)
+}
+
+test "the chart can be put away, which gives the floor its room back" {
+  tab = open_tab("/")
+  tab.click("Fine")
+  tab.click("Put the chart away")
+  expect tab.count(css(".cells")) == 0 and tab.is_focused("Chart")
+  expect tab.bounding_box(css(".stage")).width == 816.0
+  tab.click("Chart")
+  expect tab.attribute("Fine", "aria-pressed") == some("true")
+}
+
+fn check_in_sight(tab: BrowserTab, width: F64, selectors: [Str]) {
+  boxes = selectors.map(selector => tab.bounding_box(css(selector)))
+  for i, box in boxes {
+    expect box.x >= 0.0 and box.x + box.width <= width
+    expect box.y >= 0.0 and box.y + box.height <= 800.0
+    expect not boxes[..i].any(other => other.overlaps(box))
+  }
+}
+
+test "at 1280 by 800, the chart, floor and gauges are in sight together" {
+  tab = open_tab("/")
+  tab.resize(1280, 800)
+  for number in 1..=7 {
+    tab.click("Round {number}")
+    check_in_sight(tab, 1280.0, [".chart", ".stage", ".gauges", ".mismatch", ".timeline"])
+  }
+}
+
+test "at 390 by 800, so are the chart and the mismatch, under the floor" {
+  tab = open_round(5)
+  tab.resize(390, 800)
+  tab.scroll_by(css("h1"), 0.0, tab.bounding_box(css(".chart")).y - 256.0)
+  check_in_sight(tab, 390.0, [".stage", ".own", ".choices", ".plot"])
+  expect tab.texts(css(".own")) == ["265 cm wide"] and not tab.overflows_horizontally(css(".chart"))
+}

@@ -1,0 +1,64 @@
+// The sorting chart's card: its choices, its cells and their key.
+import icons { Icon }
+import ../charting
+import ../game
+import ../rules/chart { Zoom }
+import ../rules/plan { Dial }
+import ./cells { CellKey, Cells }
+import ./units
+import ./wording
+
+pub view SortingChart() {
+  fn put_away() {
+    charting.set_open(false)
+    Window.focus("chart-toggle")
+  }
+
+  <section id="chart" class="airmail chart" aria-label="Sorting chart">
+    <header>
+      <h2>"Sorting chart"</h2>
+      <p>"Your mismatch " <strong class="own">{wording.mismatch(game.trial.outcome)}</strong></p>
+      <button class="ghost icon small" aria-label="Put the chart away" on.click={put_away()}>
+        <Icon name={icons.x}/>
+      </button>
+    </header>
+    <Choices/>
+    <div class="plot">
+      <Axis dial={charting.chart.up} class="up"/>
+      <Cells/>
+      <Axis dial={charting.chart.across} class="across"/>
+    </div>
+    <CellKey/>
+  </section>
+}
+
+view Choices() {
+  <div class="choices">
+    <DialChoice label="Across" dial={charting.chart.across} on.choose={charting.set_across(value)}/>
+    <DialChoice label="Up" dial={charting.chart.up} on.choose={charting.set_up(value)}/>
+    <div class="segmented" role="group" aria-label="Zoom">
+      for zoom in Zoom.all {
+        <button
+          class="small"
+          aria-pressed={zoom == charting.chart.zoom}
+          on.click={charting.set_zoom(zoom)}
+        >
+          {zoom.title}
+        </button>
+      }
+    </div>
+  </div>
+}
+
+view DialChoice(label: Str, dial: Dial, on.choose: Dial) {
+  <label>
+    {label}
+    <select value={dial} on.change={on.choose(value)}>
+      for choice in Dial.all { <option value={choice.name}>{units.dial_name(choice)}</option> }
+    </select>
+  </label>
+}
+
+view Axis(dial: Dial, ...p) {
+  <p ...>"{units.dial_name(dial)}, {units.setting(dial, charting.chart.zoom.steps)} a cell →"</p>
+}
