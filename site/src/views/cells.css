@@ -1,6 +1,8 @@
 svg { display: block; overflow: visible; }
 .cells { width: 100%; box-shadow: 0 0 0 1px #ddd3bb; }
-path { stroke: var(--paper); stroke-width: 0.06; }
+.cells { user-select: none; -webkit-tap-highlight-color: transparent; }
+.pickable { cursor: pointer; }
+path { stroke: var(--paper); stroke-width: 0.06; pointer-events: none; }
 
 .first_class { fill: var(--night); }
 .star { fill: #ffd75e; stroke: none; }
@@ -16,6 +18,7 @@ path { stroke: var(--paper); stroke-width: 0.06; }
 .nothing { fill: #ddd3bb; }
 .dimmed { fill: #6b675f; fill-opacity: 0.55; }
 .middle { fill: none; stroke: var(--younger); stroke-width: 0.2; }
+.cursor { fill: none; stroke: var(--night); stroke-width: 0.2; }
 
 ul { display: flex; flex-wrap: wrap; gap: 0.1rem 0.7rem; margin: 0; padding: 0; list-style: none; }
 li { display: flex; align-items: center; gap: 0.3rem; margin: 0; }

@@ -1,7 +1,8 @@
 // The sorting chart's cells. A drag redraws them all, so those that look alike share one path.
 import ../charting
 import ../game
-import ../rules/chart { Cell, Grade, Spot, reach }
+import ../rules/chart { Cell, Grade, Offset, Spot, reach }
+import ../rules/plan { Plan }
 import ./wording
 
 const side = 2 * reach + 1
@@ -10,10 +11,45 @@ const side = 2 * reach + 1
 const shade_percents = [150, 250, 400, 700]
 
 pub view Cells() {
+  <div
+    role="application"
+    aria-label="Chart cells"
+    aria-describedby="readout"
+    tabindex="0"
+    on.keydown={press(event)}
+    on.blur={charting.point_at(none)}
+  >
+    <Picture/>
+  </div>
+}
+
+view Picture() {
+  var plan_at_press: Plan? = none
+
+  // A click's own position is rounded to a whole pixel, which can be in the next cell.
+  var spot_at_release: Spot? = none
+
   live cells = charting.chart.cells(game.room, game.plan)
   live dimmed = @cells.filter(cell => not game.pins.allow(game.plan, cell.plan))
 
-  <svg class="cells" viewBox="{-reach} {-reach} {side} {side}" role="img" aria-label="Chart cells">
+  // The cells shift whenever the plan changes. So after half a double click, or a press that took a
+  // typed setting, the one under the pointer isn't the one that was aimed at.
+  fn click(event: PointerEvent) {
+    spot = @spot_at_release else return
+    if event.click_count != 2 and @plan_at_press == some(game.plan) { charting.pick(spot) }
+  }
+
+  <svg
+    class="cells"
+    class.pickable={charting.pointed is some(cell) and game.pins.allow(game.plan, cell.plan)}
+    viewBox="{-reach} {-reach} {side} {side}"
+    role="presentation"
+    on.pointerdown={@plan_at_press = game.plan}
+    on.pointermove={charting.point_at(spot_under(event))}
+    on.pointerleave={charting.point_at(none)}
+    on.pointerup={@spot_at_release = spot_under(event)}
+    on.click={click(event)}
+  >
     for grade in Grade.all {
       graded = @cells.filter(cell => cell.grade == grade)
       for shade in 0..shade_count(grade) {
@@ -23,7 +59,39 @@ pub view Cells() {
     }
     <path class="dimmed" d={squares(@dimmed.map(cell => cell.spot))}/>
     <path class="middle" d={squares([Spot {}])}/>
+    if charting.cursor is some(spot) {
+      <path class="cursor" d={drawn_at([spot], "m-.25 -.25 h1.5 v1.5 h-1.5")}/>
+    }
   </svg>
+}
+
+fn spot_under(event: PointerEvent) -> Spot? {
+  column = try (F64(side) * event.x / event.width).floor().to_int()
+  row = try (F64(side) * event.y / event.height).floor().to_int()
+  Spot(try Offset.of(column - reach), try Offset.of(reach - row))
+}
+
+fn press(event: KeyEvent) {
+  if event.alt or event.ctrl or event.meta { return }
+
+  var spot = charting.cursor else Spot {}
+  match event.key {
+    "ArrowLeft" => spot.right = max(spot.right - 1, -reach)
+    "ArrowRight" => spot.right = min(spot.right + 1, reach)
+    "ArrowDown" => spot.up = max(spot.up - 1, -reach)
+    "ArrowUp" => spot.up = min(spot.up + 1, reach)
+    "Enter" => {
+      before = game.plan
+      charting.pick(spot)
+
+      // The cursor goes with the cell that was picked, which is now in the middle.
+      if game.plan != before { spot = Spot {} }
+    }
+    else => return
+  }
+
+  charting.point_at(spot)
+  event.prevent_default()
 }
 
 pub view CellKey() {

@@ -5,3 +5,4 @@ path { fill: none; stroke-linecap: round; stroke-linejoin: round; }
 .tie { stroke: var(--night); stroke-width: 1.5; stroke-opacity: 0.5; }
 .near-miss { opacity: 0.5; }
 .due { fill: none; stroke: var(--agreed); stroke-width: 3; stroke-dasharray: 7 4; }
+.preview { stroke: var(--tint); stroke-width: 4; stroke-dasharray: 16 10; }

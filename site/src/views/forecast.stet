@@ -1,4 +1,5 @@
 // What the plan will do, chalked on the floor before anything is sent.
+import ../charting
 import ../game
 import ../rules/floor
 import ../rules/lane { Lane }
@@ -49,4 +50,15 @@ view Pair(pose: Pose, ...g) {
     <Ghost age={:older} at={pose.older}/>
     <Ghost age={:younger} at={pose.younger}/>
   </g>
+}
+
+// The paths of the chart's cell that's being pointed at.
+pub view Preview() {
+  if charting.pointed is some(cell) {
+    meeting = game.room.play(cell.plan)
+    <g clip-path="url(#floor)">
+      <path class="preview older" d={line_through(meeting.older.points())}/>
+      <path class="preview younger" d={line_through(meeting.younger.points())}/>
+    </g>
+  }
 }

@@ -21,3 +21,4 @@ strong { color: var(--tint, var(--agreed)); }
 .ring { stroke: var(--agreed); stroke-dasharray: 3 1.7; }
 .arrow { stroke: var(--younger); }
 .advice { stroke: var(--agreed); stroke-width: 2; }
+.dashes { stroke: var(--tint); stroke-dasharray: 6 3; }

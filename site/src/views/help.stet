@@ -1,5 +1,6 @@
 import widgets/dialog { Dialog }
 import widgets/shortcuts
+import ../charting
 import ../commands
 import ../rules/chute
 
@@ -62,5 +63,14 @@ pub view Legend() {
       <svg viewBox="0 0 30 18" aria-hidden="true"><path class="advice" d="M4 14H16L25 4"/></svg>
       "The clerk’s path"
     </li>
+    if charting.is_open {
+      <li>
+        <svg viewBox="0 0 30 18" aria-hidden="true">
+          <path class="dashes younger" d="M3 6H27"/>
+          <path class="dashes older" d="M3 12H27"/>
+        </svg>
+        "A chart cell’s paths"
+      </li>
+    }
   </ul>
 }

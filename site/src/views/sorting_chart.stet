@@ -28,6 +28,7 @@ pub view SortingChart() {
       <Cells/>
       <Axis dial={charting.chart.across} class="across"/>
     </div>
+    <Readout/>
     <CellKey/>
   </section>
 }
@@ -61,4 +62,22 @@ view DialChoice(label: Str, dial: Dial, on.choose: Dial) {
 
 view Axis(dial: Dial, ...p) {
   <p ...>"{units.dial_name(dial)}, {units.setting(dial, charting.chart.zoom.steps)} a cell →"</p>
+}
+
+view Readout() {
+  <div id="readout" role="status">
+    if charting.pointed is some(cell) {
+      settings = [charting.chart.across, charting.chart.up]
+        .map(dial => "{units.dial_name(dial)} {units.setting(dial, cell.plan.get(dial))}")
+      <p>{settings.join(", ")}</p>
+      <p>
+        "{wording.grade_name(cell.grade)}. Mismatch " <strong>{wording.mismatch(cell.outcome)}</strong>
+        if not game.pins.allow(game.plan, cell.plan) { " (pinned)" }
+      </p>
+    } else if charting.cursor is not none {
+      <p>"That’s beyond a dial’s range."</p>
+    } else {
+      <p class="muted">"Point at a cell, or use the arrow keys. A click, a tap or Enter picks it."</p>
+    }
+  </div>
 }

@@ -4,7 +4,7 @@ import ../game
 import ../rules/floor
 import ./already_mailed { AlreadyMailed }
 import ./film { Capsule, Film }
-import ./forecast { Forecast }
+import ./forecast { Forecast, Preview }
 import ./handles { Handles }
 import ./scenery { Bumpers, Chute, Floor }
 
@@ -27,6 +27,7 @@ pub view Stage() {
   >
     <Floor room={game.room}/>
     if game.frame is some(frame) { <Film frame={frame}/> } else { <Forecast/> }
+    <Preview/>
     <Bumpers bumpers={game.room.bumpers}/>
     <Chute room={game.room}>
       if game.frame?.in_tube is some(share) { <Capsule share={share}/> }
