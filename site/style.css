@@ -108,8 +108,12 @@ dialog.airmail::backdrop { background: #0a1120aa; }
 .toolbar button:not(.icon) { padding-inline: 0.5rem; }
 
 /* The chart goes between the floor and the plan if there's room, and otherwise under the floor. */
-@media (min-width: 75rem) {
-  main.charted { --form-width: 23.5rem; max-width: calc(var(--room-width) + 47rem); }
+@media (min-width: 78rem) {
+  main.charted {
+    --form-width: 23.5rem;
+
+    max-width: calc(var(--room-width) + 20rem + var(--form-width) + 3.5rem);
+  }
 
   .charted .office {
     grid-template-columns: minmax(0, 1fr) 20rem var(--form-width);
@@ -117,7 +121,13 @@ dialog.airmail::backdrop { background: #0a1120aa; }
   }
 }
 
-@media (56rem < width < 75rem) {
+/* On a short screen, each slider shares its line with a pin and a figure. */
+@media (min-width: 78rem) and (height < 49rem) {
+  main { --form-width: 27.5rem; }
+  main.charted { --form-width: clamp(25.5rem, 100vw - 58rem, 27.5rem); }
+}
+
+@media (56rem < width < 78rem) {
   .charted .office { grid-template-rows: auto 1fr; row-gap: 0.75rem; }
   .charted .docket { grid-area: 1 / 2 / 3; }
 }
@@ -136,4 +146,9 @@ dialog.airmail::backdrop { background: #0a1120aa; }
   .scene { position: sticky; top: 0; z-index: 1; margin-inline: -0.5rem; background: var(--night); }
   .legend { order: 1; }
   body { background: var(--night); }
+}
+
+/* A phone's keyboard would cover the toast that gives a dial's range. */
+@media (pointer: coarse) {
+  .toasts:has([data-kind=info]) { --toasts-inset: 1rem 1rem auto auto; }
 }

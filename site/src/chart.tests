@@ -91,7 +91,7 @@ test "at 1280 by 800, the chart, floor and gauges are in sight together" {
 test "at 390 by 800, so are the chart and the mismatch, under the floor" {
   tab = open_round(5)
   tab.resize(390, 800)
-  tab.scroll_by(css("h1"), 0.0, tab.bounding_box(css(".chart")).y - 256.0)
-  check_in_sight(tab, 390.0, [".stage", ".own", ".choices", ".plot"])
+  tab.scroll_by(css("h1"), 0.0, tab.bounding_box(css(".chart")).y - 258.0)
+  check_in_sight(tab, 390.0, [".stage", ".chart"])
   expect tab.texts(css(".own")) == ["265 cm wide"] and not tab.overflows_horizontally(css(".chart"))
 }

@@ -21,9 +21,14 @@ select { width: 100%; min-height: 0; height: 1.9rem; padding-block: 0; font-size
 #readout { min-height: 2lh; line-height: 1.35; font-variant-numeric: tabular-nums; }
 
 /* Where the card lies under the floor and is wide, the cells go beside the rest. */
-@media (min-width: 32rem) and (width < 75rem) {
+@media (min-width: 32rem) and (width < 78rem) {
   .chart { grid-template-columns: minmax(0, min(22rem, 48%)) minmax(0, 1fr); }
   .plot { grid-area: 1 / 1 / 5; align-self: start; }
+}
+
+/* On a phone, the whole card fits under the floor, which stays at the top. */
+@media (width < 32rem) {
+  .plot { justify-self: center; width: min(100%, max(17rem, 100svh - 66vw - 16rem)); }
 }
 
 @media (pointer: coarse) {
