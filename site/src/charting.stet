@@ -7,7 +7,11 @@ pub var is_open = true
 pub var chart = Chart()
 pub var cursor: Spot? = none
 
-pub live pointed = if @cursor is some(spot) { @chart.cell(game.room, game.plan, spot) } else { none }
+pub live pointed = if @cursor is some(spot) {
+  @chart.cell(game.room, game.plan, spot)
+} else {
+  none
+}
 
 pub fn set_open(is_open: Bool) {
   @is_open = is_open
@@ -19,4 +23,6 @@ pub fn set_up(dial: Dial) { @chart.set_up(dial) }
 pub fn set_zoom(zoom: Zoom) { @chart.set_zoom(zoom) }
 pub fn point_at(spot: Spot?) { @cursor = spot }
 
-pub fn pick(spot: Spot) { game.adjust_once(@chart.pick(game.room, game.plan, game.pins, spot)) }
+pub fn pick(spot: Spot) {
+  game.adjust_once(@chart.pick(game.room, game.plan, game.pins, spot))
+}

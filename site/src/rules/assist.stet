@@ -43,6 +43,10 @@ pub fn suggest(room: Room, plan: Plan, known_loop: Plan, pins: Pins = no_pins) -
 
   current = Trial(room, plan).outcome
   if Dial.all.first_where(dial => pins.has_all_but(dial)) is some(only_dial) {
+    prove if pins.allow(plan, known_loop) {
+      known_loop == plan.turned(only_dial, known_loop.get(only_dial))
+    }
+
     return best_setting(room, plan, only_dial, current)
   }
 
@@ -75,6 +79,11 @@ fn best_of(room: Room, guesses: [Plan], current: Outcome) -> Offer? {
     offer.outcome == Trial(room, offer.plan).outcome and has_less_mismatch(offer.outcome, current)
   }
 
+  claim if result is some(offer) { guesses.has(offer.plan) }
+  claim if result is none {
+    every guess in guesses { not has_less_mismatch(Trial(room, guess).outcome, current) }
+  }
+
   var best: Offer? = none
   for guess in guesses {
     offer = try_out(room, guess, current) else continue
@@ -86,6 +95,16 @@ fn best_of(room: Room, guesses: [Plan], current: Outcome) -> Offer? {
 
 // Tries every setting of a dial. Of two that tie, it takes the one that's nearer to the plan's.
 fn best_setting(room: Room, plan: Plan, dial: Dial, current: Outcome) -> Offer? {
+  claim if result is some(offer) {
+    every other: Dial { other == dial or offer.plan.get(other) == plan.get(other) }
+  }
+
+  claim if result is none {
+    every setting in dial.low..=dial.high {
+      not has_less_mismatch(Trial(room, plan.turned(dial, setting)).outcome, current)
+    }
+  }
+
   guesses = List.filled_by(dial.high - dial.low + 1, step => plan.turned(dial, dial.low + step))
   best_of(room, guesses.sorted_by(guess => (guess.get(dial) - plan.get(dial)).abs()), current)
 }
@@ -99,6 +118,8 @@ table helps_a_lot(after: Outcome, before: Outcome) -> Bool {
 }
 
 fn single_turns(room: Room, plan: Plan, pins: Pins) -> List<Plan> {
+  claim every guess in result { pins.allow(plan, guess) }
+
   dials = Dial.all.filter(dial => not pins.has(dial))
   var guesses = List<Plan>()
   for size in nudge_sizes {
@@ -118,12 +139,16 @@ fn single_turns(room: Room, plan: Plan, pins: Pins) -> List<Plan> {
 }
 
 fn joint_turns(room: Room, plan: Plan, pins: Pins) -> List<Plan> {
+  claim every guess in result { pins.allow(plan, guess) }
+
   turns = newton.estimate_turns(room, plan, pins) else return []
   shares.map(share => pins.limit(plan, turned_by(plan, turns, share)))
 }
 
 // The nearest come first, so that the clerk gives away as little of its answer as it can.
 fn steps_between(from: Plan, to: Plan, pins: Pins) -> List<Plan> {
+  claim every guess in result { pins.allow(from, guess) }
+
   turns = Dial.all.map(dial => F64(to.get(dial) - from.get(dial)))
   List.filled_by(detour_steps, step => {
     pins.limit(from, turned_by(from, turns, F64(step) / F64(detour_steps)))

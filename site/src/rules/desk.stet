@@ -22,11 +22,7 @@ pub fn Draft.attempt(self) -> Attempt {
 
 pub type Advice = not_asked | offered(Offer) | nothing_better
 
-pub type Desk {
-  pub readonly round: Round,
-  pub readonly draft: Draft,
-  pub readonly advice: Advice,
-}
+pub type Desk { pub readonly round: Round, pub readonly draft: Draft, pub readonly advice: Advice }
   // An offer is always an improvement on the plan that's here now, so it can never be stale.
   claim if @advice is :offered(offer) {
     assist.is_improvement(offer, @round.puzzle.room, @draft.plan)
@@ -69,7 +65,9 @@ pub fn first_draft(round: Round) -> Draft { Draft { plan: round.puzzle.first_pla
 
 pub fn Desk.adjust(edit self, plan: Plan) {
   claim if @draft.pins.allow((old @draft).plan, plan) { @draft.plan == plan }
-  claim every dial: Dial { @draft.pins.has(dial) or @draft.plan.get(dial) == plan.get(dial) }
+  claim every dial: Dial {
+    @draft.pins.has(dial) or @draft.plan.get(dial) == plan.get(dial)
+  }
 
   @draft.plan = @draft.pins.limit(@draft.plan, plan)
   @advice = :not_asked

@@ -52,7 +52,9 @@ pub fn Pins.has_all_but(self, dial: Dial) -> Bool {
 
 // Whether a change of plan leaves every pinned dial where it was.
 pub fn Pins.allow(self, from: Plan, to: Plan) -> Bool {
-  claim result == every dial: Dial { if @has(dial) { to.get(dial) == from.get(dial) } }
+  claim result == every dial: Dial {
+    if @has(dial) { to.get(dial) == from.get(dial) }
+  }
 
   @limit(from, to) == to
 }

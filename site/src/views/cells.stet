@@ -119,13 +119,21 @@ view Entry(label: Str, width: Int = 1, children: view()) {
 view Squares(grade: Grade, shade: Int, spots: [Spot]) {
   <path class="{grade.name} shade-{shade}" d={squares(spots)}/>
   match grade {
-    :first_class => <path class="star" d={drawn_at(spots, "m.5 .08 .25 .78 -.66 -.48 h.82 l-.66 .48")}/>
-    :closed => <path class="dot" d={drawn_at(spots, "m.3 .5 a.2 .2 0 0 0 .4 0 a.2 .2 0 0 0 -.4 0")}/>
+    :first_class => <path
+      class="star"
+      d={drawn_at(spots, "m.5 .08 .25 .78 -.66 -.48 h.82 l-.66 .48")}
+    />
+    :closed => <path
+      class="dot"
+      d={drawn_at(spots, "m.3 .5 a.2 .2 0 0 0 .4 0 a.2 .2 0 0 0 -.4 0")}
+    />
     else => {}
   }
 }
 
-fn shade_count(grade: Grade) -> Int { if grade == :goes_in { shade_percents.size + 1 } else { 1 } }
+fn shade_count(grade: Grade) -> Int {
+  if grade == :goes_in { shade_percents.size + 1 } else { 1 }
+}
 
 fn shade_of(cell: Cell) -> Int {
   :delivered(_, gaps) = cell.outcome else return 0

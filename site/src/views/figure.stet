@@ -24,7 +24,9 @@ pub view Figure(dial: Dial, ...input) {
 
     // A postmark's dialog takes the focus, perhaps from a number that's only half typed.
     if game.earned is not none { return }
-    if read_setting(dial, text) is some(value) { return game.adjust_once(game.plan.turned(dial, value)) }
+    if read_setting(dial, text) is some(value) {
+      return game.adjust_once(game.plan.turned(dial, value))
+    }
 
     (low, high) = (units.setting(dial, dial.low), units.setting(dial, dial.high))
     toasts.show("{@name} takes a number from {low} to {high}.")

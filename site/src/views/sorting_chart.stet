@@ -55,7 +55,9 @@ view DialChoice(label: Str, dial: Dial, on.choose: Dial) {
   <label>
     {label}
     <select value={dial} on.change={on.choose(value)}>
-      for choice in Dial.all { <option value={choice.name}>{units.dial_name(choice)}</option> }
+      for choice in Dial.all {
+        <option value={choice.name}>{units.dial_name(choice)}</option>
+      }
     </select>
   </label>
 }
@@ -67,17 +69,21 @@ view Axis(dial: Dial, ...p) {
 view Readout() {
   <div id="readout" role="status">
     if charting.pointed is some(cell) {
-      settings = [charting.chart.across, charting.chart.up]
-        .map(dial => "{units.dial_name(dial)} {units.setting(dial, cell.plan.get(dial))}")
+      settings = [charting.chart.across, charting.chart.up].map(
+        dial => "{units.dial_name(dial)} {units.setting(dial, cell.plan.get(dial))}"
+      )
       <p>{settings.join(", ")}</p>
       <p>
-        "{wording.grade_name(cell.grade)}. Mismatch " <strong>{wording.mismatch(cell.outcome)}</strong>
+        "{wording.grade_name(cell.grade)}. Mismatch "
+        <strong>{wording.mismatch(cell.outcome)}</strong>
         if not game.pins.allow(game.plan, cell.plan) { " (pinned)" }
       </p>
     } else if charting.cursor is not none {
       <p>"That’s beyond a dial’s range."</p>
     } else {
-      <p class="muted">"Point at a cell, or use the arrow keys. A click, a tap or Enter picks it."</p>
+      <p class="muted">
+        "Point at a cell, or use the arrow keys. A click, a tap or Enter picks it."
+      </p>
     }
   </div>
 }

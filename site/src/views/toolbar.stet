@@ -13,7 +13,9 @@ pub view Toolbar() {
       <Icon name={icons.concierge_bell}/>
       "Assist"
     </button>
-    <button id="chart-toggle" aria-pressed={charting.is_open} on.click={toggle_chart()}>"Chart"</button>
+    <button id="chart-toggle" aria-pressed={charting.is_open} on.click={toggle_chart()}>
+      "Chart"
+    </button>
     <button
       class="ghost icon end"
       aria-label="Undo"
