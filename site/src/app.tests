@@ -68,6 +68,12 @@ test "a postmark that's earned behind the help waits for it to close" {
   expect tab.count(role(:dialog)) == 0
 }
 
+test "the help covers the chart, pins and typing" {
+  tab = open_tab("/")
+  tab.click("How to play")
+  expect tab.texts(css("dialog b")) == ["The sorting chart", "Pin a dial", "Type over a figure"]
+}
+
 test "the page fits a phone" {
   tab = open_tab("/")
   tab.resize(each(320, 390), 700)

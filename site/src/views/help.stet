@@ -38,6 +38,22 @@ pub view Help(on.close) {
       "then work the collision into the green ring. For a finer touch, hold Shift as you drag, or "
       "hold down − or +."
     </p>
+    <p>
+      <b>"The sorting chart"</b>
+      " tries two dials together, with your plan in the middle. Point at a cell, or use the arrow "
+      "keys, to preview it. Click, tap or press Enter to pick it. Look for a dot, a star or the "
+      "darkest green, and then go from Wide to Near and Fine. The Chart button puts it away, and "
+      "brings it back."
+    </p>
+    <p>
+      <b>"Pin a dial"</b>
+      " that you’ve got right, and nothing moves it, not even the clerk. Start over removes the pins."
+    </p>
+    <p>
+      <b>"Type over a figure"</b>
+      " to set it exactly. Enter takes it, and Escape cancels. The chart, pins and typing are your "
+      "own work, and never count as assistance."
+    </p>
     <shortcuts.Sheet commands={commands.all}/>
   </Dialog>
 }
