@@ -73,3 +73,11 @@ test "for a parcel that's late, the clerk's note says how short it was" {
   tab.click("Apply")
   expect from == "5 cm short" and tab.texts(css(".mismatch")) == [to]
 }
+
+test "an offer that turns all six dials is wholly in sight" {
+  tab = open_plan(5, [326, 220, 94, -54, 100, 400])
+  tab.click("Assist")
+  lines = tab.bounding_boxes(css(".note li"))
+  expect lines.size == 6 and lines.all(line => line.y + line.height <= 800.0)
+  expect tab.bounding_box(css(".chart")).y >= 0.0
+}

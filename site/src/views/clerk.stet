@@ -26,7 +26,10 @@ view Suggestion(offer: Offer) {
     Window.focus("assist")
   }
 
-  <div class="note offer">
+  // An offer that turns every dial can run past the bottom of the window.
+  task come_into_view { Window.scroll_into_view("offer") }
+
+  <div id="offer" class="note offer">
     <p class="promise">
       if offer.outcome is :delivered(_, _) and game.trial.outcome is not :delivered(_, _) {
         "In a trial run, this got the parcel into the chute, with a mismatch of "
