@@ -11,9 +11,13 @@ test "a phone on its side can be scrolled past the floor" {
   tab.scroll_by(css("h1"), 0.0, 200.0)
   (before, page) = (tab.bounding_box(stage).y, tab.bounding_box(css("main")))
 
-  // A thumb swipes up, 60 pixels in from the right edge.
+  // A thumb swipes up, 60 pixels in from the right edge. It slows as it ends, since a busy Chromium
+  // can lose half of one fast move.
   tab.finger_down(css("main"), 784.0, 300.0 - page.y)
-  tab.finger_move(css("main"), 784.0, 100.0 - page.y)
+  for y in [200.0, 140.0, 110.0, 100.0] {
+    tab.finger_move(css("main"), 784.0, y - tab.bounding_box(css("main")).y)
+  }
+
   tab.finger_up()
   expect tab.bounding_box(stage).y < before - 100.0
 }
