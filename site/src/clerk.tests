@@ -1,5 +1,7 @@
 import test_tabs { css, open_tab }
+import ./rules/plan { Dial }
 import ./steps { figures, open_plan, plan_square_hit }
+import ./views/units { dial_name }
 
 with test_tabs
 
@@ -80,4 +82,84 @@ test "an offer that turns all six dials is wholly in sight" {
   lines = tab.bounding_boxes(css(".note li"))
   expect lines.size == 6 and lines.all(line => line.y + line.height <= 800.0)
   expect tab.bounding_box(css(".chart")).y >= 0.0
+}
+
+test "advice comes in round figures, and the other dials keep their settings" {
+  tab = open_tab("/")
+  tab.click("Assist")
+  expect tab.texts(css(".note li")) == ["Exit time 0.50 s → −0.40 s"]
+  expect tab.texts(css(".promise strong")) == ["225%", "38%"]
+  for button in ["Apply", "Assist"] { tab.click(button) }
+  expect tab.texts(css(".note li")) == ["Exit time −0.40 s → −0.30 s"]
+  expect tab.texts(css(".promise strong")) == ["38%", "10%"]
+  tab.click("Apply")
+  expect figures(tab) == ["12.0°", "404 cm/s", "−0.30 s", "21 cm", "1.1°", "382 cm/s"]
+  for button in ["Mail it", "Skip"] { tab.click(button) }
+  expect tab.texts(css(".sorter")) == ["Clerk assisted"] and tab.is_visible("★ First class ★")
+}
+
+test "the note, its promise, the green path and Apply all go by the rounded advice" {
+  tab = open_plan(3, [76, 158, 152, 44, -210, 300])
+  before = figures(tab)
+  tab.click("Assist")
+  expect tab.texts(css(".note li")) == [
+    "Throw angle 7.6° → 9.0°",
+    "Throw speed 158 cm/s → 160 cm/s",
+    "Exit time 1.52 s → 1.50 s",
+    "Exit position 44 cm → 40 cm",
+    "Exit angle −21.0° → −19.0°",
+    "Exit speed 300 cm/s → 380 cm/s",
+  ]
+  expect tab.texts(css(".promise strong")) == ["495%", "170%"]
+  advised_path = tab.attribute(css(".advised"), "d")
+
+  tab.click("Apply")
+  expect figures(tab) == ["9.0°", "160 cm/s", "1.50 s", "40 cm", "−19.0°", "380 cm/s"]
+  expect tab.texts(css(".mismatch")) == ["170%"]
+  expect tab.attribute(css(".course.younger"), "d") == advised_path
+  tab.click("Undo")
+  expect figures(tab) == before and tab.texts(css(".mismatch")) == ["495%"]
+}
+
+test "a dial that rounds back to where it is isn't listed" {
+  tab = open_plan(2, [20, 170, 30, -40, -130, 410])
+  tab.click("Assist")
+  expect tab.texts(css(".note li")) == [
+    "Throw speed 170 cm/s → 180 cm/s",
+    "Exit angle −13.0° → −14.0°",
+    "Exit speed 410 cm/s → 425 cm/s",
+  ]
+  expect tab.texts(css(".promise strong")) == ["56%", "23%"]
+}
+
+test "a way into the chute is rounded, but not advice that would then miss it" {
+  tab = open_tab("/")
+  for button in ["Round 7", "Assist"] { tab.click(button) }
+  expect tab.texts(css(".own")) == ["402 cm wide"]
+  expect tab.texts(css(".note li")) == ["Throw angle 0.0° → 29.0°"]
+  expect tab.texts(css(".promise"))
+    == ["In a trial run, this got the parcel into the chute, with a mismatch of 536%."]
+
+  // At 310 cm/s it would be 24 cm wide.
+  for button in ["Apply", "Assist"] { tab.click(button) }
+  expect tab.texts(css(".note li")) == ["Throw speed 300 cm/s → 308 cm/s"]
+  expect tab.texts(css(".promise strong")) == ["536%", "410%"]
+}
+
+test "Apply sets just the figures that the note shows, at every offer in every round" {
+  set_time_limit(2m)
+  tab = open_tab("/")
+  tab.click(css("[role=tab]:nth-of-type({each(1..=7)})"))
+  tab.click("Assist")
+  while tab.is_visible("Apply") {
+    (before, shown) = (figures(tab), tab.texts(css(".note li")))
+    tab.click("Apply")
+    after = figures(tab)
+    changed = Dial.all.filter(dial => after[Int(dial)] != before[Int(dial)])
+    expect not shown.is_empty()
+      and shown == changed.map(dial => "{dial_name(dial)} {before[Int(dial)]} → {after[Int(dial)]}")
+    tab.click("Assist")
+  }
+
+  expect tab.count(css(".within")) == 3
 }

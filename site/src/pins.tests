@@ -56,6 +56,20 @@ test "a pin withdraws the offer, and the clerk then leaves that dial alone" {
   expect tab.count(note) == 0
 }
 
+test "advice is rounded around pins, and on a lone unpinned dial" {
+  tab = open_tab("/")
+  for button in ["Pin Exit time", "Assist"] { tab.click(button) }
+  expect tab.texts(css(".note li")) == ["Exit angle 1.1° → 2.0°"]
+  expect tab.texts(css(".promise strong")) == ["225%", "155%"]
+
+  tab.click("Pin Exit time")
+  pin_all_but(tab, :exit_speed)
+  tab.click("Assist")
+  expect tab.texts(css(".note li")) == ["Exit speed 382 cm/s → 250 cm/s"]
+  expect tab.texts(css(".promise strong")) == ["225%", "149%"]
+}
+
+// Rounding would take this advice back to 26.0°, so it's given as it is.
 test "with one dial unpinned, the clerk finds a gain of a single step" {
   tab = open_plan(5, [260, 220, 94, -49, 220, 400])
   pin_all_but(tab, :aim)

@@ -97,3 +97,16 @@ test "text that's half typed isn't taken when a postmark arrives" {
   tab.click("Keep tuning")
   expect tab.value(field) == "−0.28 s"
 }
+
+test "the player's own figures aren't rounded as the clerk's are" {
+  tab = open_tab("/")
+  tab.click("Round 5")
+  enter(tab, "Throw angle", "25.7")
+  enter(tab, "Exit angle", "22.3")
+  typed: List<Text> = ["25.7°", "220 cm/s", "0.94 s", "−49 cm", "22.3°", "400 cm/s"]
+  expect figures(tab) == typed and tab.texts(css(".mismatch")) == ["62%"]
+  tab.reload()
+  expect figures(tab) == typed and tab.texts(css(".mismatch")) == ["62%"]
+  for button in ["Mail it", "Skip"] { tab.click(button) }
+  expect tab.texts(css(".sorter")) == ["Sorted by hand"]
+}

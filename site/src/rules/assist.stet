@@ -4,6 +4,7 @@ import ./newton
 import ./pins { Pins, no_pins }
 import ./plan { Dial, Plan }
 import ./room { Room }
+import ./rounding
 import ./survey { survey }
 import ./trial { Outcome, Trial, has_less_mismatch }
 
@@ -28,8 +29,8 @@ pub spec fn can_one_dial_help(room: Room, plan: Plan, pins: Pins) -> Bool {
   }
 }
 
-// The clerk prefers the advice that's easiest to follow: one dial if that helps a lot, and
-// otherwise several. Only as a last resort does it steer toward a loop that it already knows.
+// The clerk's advice, in round figures. An offer has to reduce the mismatch, so if rounding would
+// lose all of the gain, the advice is given as it was worked out.
 pub fn suggest(room: Room, plan: Plan, known_loop: Plan, pins: Pins = no_pins) -> Offer? {
   claim if result is some(offer) { is_improvement(offer, room, plan) }
   claim if result is some(offer) { pins.allow(plan, offer.plan) }
@@ -41,6 +42,13 @@ pub fn suggest(room: Room, plan: Plan, known_loop: Plan, pins: Pins = no_pins) -
 
   claim if can_one_dial_help(room, plan, pins) { result is not none }
 
+  fine = try fine_advice(room, plan, known_loop, pins)
+  try_out(room, rounding.round_changes(plan, fine.plan), Trial(room, plan).outcome) else fine
+}
+
+// The clerk prefers the advice that's easiest to follow: one dial if that helps a lot, and
+// otherwise several. Only as a last resort does it steer toward a loop that it already knows.
+fn fine_advice(room: Room, plan: Plan, known_loop: Plan, pins: Pins) -> Offer? {
   current = Trial(room, plan).outcome
   if Dial.all.first_where(dial => pins.has_all_but(dial)) is some(only_dial) {
     prove if pins.allow(plan, known_loop) {
