@@ -15,6 +15,11 @@ fn going_in(tab: BrowserTab) -> List<(Int, Int)> {
   [0, 1, 2, 3, 4].flat_map(shade => spots(tab, "goes_in.shade-{shade}"))
 }
 
+fn drawn_spots(tab: BrowserTab) -> List<(Int, Int)> {
+  others = ["first_class", "closed", "jams", "collides", "nothing"]
+  going_in(tab) + others.flat_map(class => spots(tab, class))
+}
+
 fn open_round(number: Int) -> BrowserTab {
   tab = open_tab("/")
   tab.click("Round {number}")
@@ -25,15 +30,20 @@ test "the chart starts at Wide, draws each cell in range once, and marks those t
   tab = open_round(2)
   expect tab.texts(css(".plot p"))
     == ["Throw speed, 20 cm/s a cell →", "Throw angle, 2.0° a cell →"]
-  others = ["first_class", "closed", "jams", "collides", "nothing"]
-  drawn = going_in(tab) + others.flat_map(class => spots(tab, class))
+  drawn = drawn_spots(tab)
   expect drawn.size == 500 and Set.of(drawn).size == 500 and drawn.all(spot => spot.0 >= -7)
 
   (first_class, closed) = (spots(tab, "first_class"), spots(tab, "closed"))
   expect first_class.size == 2 and first_class.has((11, -7)) and spots(tab, "star") == first_class
   expect closed.size == 6 and closed.has((-2, -4)) and spots(tab, "dot") == closed
-  expect tab.texts(css(".cell-key li"))[..6]
+  expect tab.texts(css(".cell-key li"))[1..7]
     == ["First class", "Closed", "Goes in (darker is closer)", "Jams", "Collides", "No collision"]
+}
+
+test "round 1's top three rows are blank, and the key says why" {
+  tab = open_tab("/")
+  expect drawn_spots(tab).size == 22 * 25 and drawn_spots(tab).all(spot => spot.1 <= 9)
+  expect tab.texts(css(".cell-key li:has(.blank)")) == ["Out of range"]
 }
 
 test "a cell that goes in is shaded by its mismatch, and the middle follows the plan" {
@@ -94,4 +104,13 @@ test "at 390 by 800, so are the chart and the mismatch, under the floor" {
   tab.scroll_by(css("h1"), 0.0, tab.bounding_box(css(".chart")).y - 258.0)
   check_in_sight(tab, 390.0, [".stage", ".chart"])
   expect tab.texts(css(".own")) == ["265 cm wide"] and not tab.overflows_horizontally(css(".chart"))
+}
+
+test "at 390 by 800, none of the key is cut off on a fresh visit" {
+  tab = open_tab("/")
+  tab.resize(390, 800)
+  tab.scroll_by(css("h1"), 0.0, tab.bounding_box(css(".chart")).y - 258.0)
+  expect tab.count(css(".cell-key li")) == 9
+  entries = List.filled_by(9, i => ".cell-key li:nth-child({i + 1})")
+  check_in_sight(tab, 390.0, entries.map(entry => entry[..]))
 }

@@ -16,6 +16,8 @@ path { stroke: var(--paper); stroke-width: 0.06; pointer-events: none; }
 .jams { fill: #a85d86; }
 .collides { fill: #e0b455; }
 .nothing { fill: #ddd3bb; }
+/* The paper shows through a blank cell, so its swatch has the chart's frame around it. */
+.blank { fill: none; stroke: #ddd3bb; stroke-width: 0.08; }
 .dimmed { fill: #6b675f; fill-opacity: 0.55; }
 .middle { fill: none; stroke: var(--younger); stroke-width: 0.2; }
 .cursor { fill: none; stroke: var(--night); stroke-width: 0.2; }

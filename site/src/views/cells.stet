@@ -94,8 +94,10 @@ fn press(event: KeyEvent) {
   event.prevent_default()
 }
 
+// In this order it takes just three lines on a phone, which has no room for a fourth.
 pub view CellKey() {
   <ul class="cell-key" aria-label="Key to the chart">
+    <Entry label="Your plan"><path class="middle" d={squares([Spot {}])}/></Entry>
     for grade in Grade.all {
       <Entry label={wording.grade_name(grade)} width={shade_count(grade)}>
         for shade in 0..shade_count(grade) {
@@ -103,8 +105,8 @@ pub view CellKey() {
         }
       </Entry>
     }
+    <Entry label="Out of range"><path class="blank" d={squares([Spot {}])}/></Entry>
     <Entry label="Moves a pinned dial"><path class="dimmed" d={squares([Spot {}])}/></Entry>
-    <Entry label="Your plan"><path class="middle" d={squares([Spot {}])}/></Entry>
   </ul>
 }
 
