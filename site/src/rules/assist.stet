@@ -42,6 +42,20 @@ pub fn suggest(room: Room, plan: Plan, known_loop: Plan, pins: Pins = no_pins) -
 
   claim if can_one_dial_help(room, plan, pins) { result is not none }
 
+  // The offer is the rounded advice whenever that helps, and only otherwise the unrounded.
+  claim if fine_advice(room, plan, known_loop, pins) is some(advice) {
+    rounded = rounding.round_changes(plan, advice.plan)
+    helps = has_less_mismatch(Trial(room, rounded).outcome, Trial(room, plan).outcome)
+    result is some(offer) and offer.plan == if helps { rounded } else { advice.plan }
+  }
+
+  // No dial moves just for the sake of a round figure.
+  claim if result is some(offer) {
+    fine_advice(room, plan, known_loop, pins) is some(advice) and every dial: Dial {
+      if advice.plan.get(dial) == plan.get(dial) { offer.plan.get(dial) == plan.get(dial) }
+    }
+  }
+
   fine = try fine_advice(room, plan, known_loop, pins)
   try_out(room, rounding.round_changes(plan, fine.plan), Trial(room, plan).outcome) else fine
 }
@@ -49,6 +63,14 @@ pub fn suggest(room: Room, plan: Plan, known_loop: Plan, pins: Pins = no_pins) -
 // The clerk prefers the advice that's easiest to follow: one dial if that helps a lot, and
 // otherwise several. Only as a last resort does it steer toward a loop that it already knows.
 fn fine_advice(room: Room, plan: Plan, known_loop: Plan, pins: Pins) -> Offer? {
+  claim if result is some(offer) { is_improvement(offer, room, plan) }
+  claim if result is some(offer) { pins.allow(plan, offer.plan) }
+  claim if has_less_mismatch(Trial(room, known_loop).outcome, Trial(room, plan).outcome) {
+    result is not none or not pins.allow(plan, known_loop)
+  }
+
+  claim if can_one_dial_help(room, plan, pins) { result is not none }
+
   current = Trial(room, plan).outcome
   if Dial.all.first_where(dial => pins.has_all_but(dial)) is some(only_dial) {
     prove if pins.allow(plan, known_loop) {

@@ -112,6 +112,11 @@ pub fn Desk.ask_clerk(edit self) {
 
   claim if assist.can_one_dial_help(room, @draft.plan, @draft.pins) { @advice is :offered(_) }
 
+  // What's claimed of a suggestion's round figures holds for the offer on the desk.
+  claim if @advice is :offered(offer) {
+    assist.suggest(room, @draft.plan, @round.puzzle.known_loop, @draft.pins) == some(offer)
+  }
+
   puzzle = @round.puzzle
   @advice = match assist.suggest(puzzle.room, @draft.plan, puzzle.known_loop, @draft.pins) {
     some(offer) => :offered(offer)
