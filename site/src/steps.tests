@@ -1,5 +1,5 @@
 // Steps that several of the page's tests take.
-import test_tabs { BrowserTab, css, open_blank_tab, open_tab }
+import test_tabs { BrowserTab, TabStorageArea, css, open_blank_tab, open_tab }
 import ./rules/plan { Dial }
 
 // In Express Lane, this throws straight up from (470, 470) at 150 cm/s, and lets the older self out
@@ -46,6 +46,38 @@ pub fn mail_with_exit_at(tab: BrowserTab, tick: Int) {
   tab.type("Exit time", "{tick}")
   tab.click("Mail it")
   tab.click("Skip")
+}
+
+// These close rounds 1 to 3.
+pub const loops: List<List<Int>> = [
+  [120, 404, -28, 21, 11, 382],
+  [33, 184, 27, -40, -137, 430],
+  [76, 158, 152, 44, -166, 441],
+]
+
+// Rounds are counted from 0 here. A round's name changes once it has a postmark.
+pub fn open_round(tab: BrowserTab, index: Int) {
+  tab.click(css("[role=tab]:nth-of-type({index + 1})"))
+}
+
+pub fn read_dials(tab: BrowserTab) -> List<Int> {
+  Dial.all.map(dial => tab.value(css("#dial-{dial.name}")).to_int() else panic("not a number"))
+}
+
+pub fn mail(tab: BrowserTab) {
+  for button in ["Mail it", "Skip", "Keep tuning"] { tab.click(button) }
+}
+
+pub fn win_round(tab: BrowserTab, index: Int) {
+  open_round(tab, index)
+  set_dials(tab, loops[index])
+  mail(tab)
+}
+
+pub fn clear_site_data(tab: BrowserTab, is_heard: Bool = true) {
+  for area in [TabStorageArea.unsent, :local] {
+    for key in tab.stored_keys(area) { tab.store(area, key, none, is_heard: is_heard) }
+  }
 }
 
 // A plan or a postmark, as the page saves it.

@@ -1,7 +1,7 @@
 // The page in two tabs at once.
 import random
 import test_tabs { BrowserTab, css, open_tab, role }
-import ./steps { mail_with_exit_at }
+import ./steps { mail_with_exit_at, open_round }
 
 with test_tabs
 
@@ -46,8 +46,6 @@ fn Model.set_speed(edit self, seat: Int, speed: Int) {
   @speeds[round] = speed
   if @seats[1 - seat].round == round { @seats[1 - seat].earlier_speeds.clear() }
 }
-
-fn open_round(tab: BrowserTab, index: Int) { tab.click(css("[role=tab]:nth-of-type({index + 1})")) }
 
 fn take_step(tab: BrowserTab, edit model: Model, seat: Int, step: Step) {
   round = model.seats[seat].round
