@@ -1,5 +1,9 @@
 // What the page does when its saves fail, and once there's room again.
+import json
+import random
 import test_tabs { BrowserTab, css, open_tab }
+import ./rules/progress { Progress }
+import ./rules/rounds { Round }
 import ./steps { clear_site_data, loops, mail, open_round, read_dials, set_dials, win_round }
 
 with test_tabs
@@ -41,4 +45,89 @@ test "a postmark that can't be saved comes with a warning, though an earlier one
   expect not is_warning(tab)
   mail(tab)
   expect tab.is_visible("Postmarks 2/7") and is_warning(tab)
+}
+
+// What the player has made of the first three rounds, whose loops stay closed through a few nudges.
+data Model {
+  round: Int = 0,
+  exit_speeds: List<Int> = [382, 430, 441],
+  is_postmarked: List<Bool> = [true, false, false],
+}
+
+// The postmark and the plans are from an earlier visit, so this tab didn't make them.
+fn come_back() -> BrowserTab {
+  plans = List.filled_by(3, i => steps.saved_attempt(Round.all[i].name, loops[i]))
+  steps.open_saved(steps.saved_text("front_counter", plans, plans[..1]))
+}
+
+type Change = nudge | switch | earn
+
+fn make_change(tab: BrowserTab, edit model: Model, change: Change) {
+  match change {
+    :nudge => {
+      tab.click("Exit speed up")
+      model.exit_speeds[model.round] += 1
+    }
+    :switch => {
+      model.round = (model.round + 1) % 3
+      open_round(tab, model.round)
+    }
+    :earn => {
+      mail(tab)
+      model.is_postmarked[model.round] = true
+    }
+  }
+}
+
+fn is_saved(tab: BrowserTab, model: Model) -> Bool {
+  saved = json.try_decode<Progress>(tab.stored(:local, "progress") else "") else return false
+  rounds = Round.all[..3]
+  rounds.map(round => saved.draft(round).plan.exit_speed) == model.exit_speeds
+    and rounds.map(round => saved.postmark(round) is not none) == model.is_postmarked
+}
+
+type Way = elsewhere | cleared | cleared_unheard | blanked | cleared_and_reopened | saved_afresh
+
+test "however room is made, the tab's next change saves all that it has" {
+  set_time_limit(3m)
+  (way, next) = (each(Way.all), each(Change.all))
+  tab = come_back()
+  var model = Model {}
+  tab.set_storage_full(true)
+  for change in [Change.switch, :nudge, :earn] { make_change(tab, edit model, change) }
+  tab.set_storage_full(false)
+  match way {
+    :elsewhere => {}
+    :cleared => clear_site_data(tab)
+    :cleared_unheard => clear_site_data(tab, is_heard: false)
+    :blanked => tab.store(:local, "progress", "")
+    :cleared_and_reopened => {
+      clear_site_data(tab)
+      open_tab("/").close()
+    }
+    :saved_afresh => tab.store(:local, "progress", steps.saved_text("forwarding", [], []))
+  }
+
+  make_change(tab, edit model, next)
+  expect is_saved(tab, model) and not is_warning(tab)
+}
+
+test "a change is saved whenever there's room, and a postmark is saved or warned of" {
+  set_time_limit(3m)
+  var rng = random.new(each(1..=6))
+  tab = come_back()
+  var model = Model {}
+  for _ in 0..12 {
+    is_full = rng.below(2) == 0
+    tab.set_storage_full(false)
+    if rng.below(3) == 0 { clear_site_data(tab, is_heard: rng.below(2) == 0) }
+    tab.set_storage_full(is_full)
+    if is_warning(tab) and rng.below(2) == 0 { tab.click("Dismiss") }
+
+    change = Change.all[rng.below(Change.all.size)]
+    make_change(tab, edit model, change)
+    if not is_full { expect is_saved(tab, model) and not is_warning(tab) }
+    if change == :earn { expect is_saved(tab, model) or is_warning(tab) }
+    expect tab.is_visible("Postmarks {model.is_postmarked.count(it => it)}/7")
+  }
 }
