@@ -22,7 +22,7 @@ import ./views/toolbar { Toolbar }
 import ./views/verdict { Verdict }
 
 // What's saved changes only in these two ways.
-claim never uses Storage.set except [saved.keep_draft, saved.collect]
+claim never uses Storage.set except [saved.keep_draft, saved.keep_postmark]
 
 // Only Undo and Redo can put back a plan along with pins and a mark of their own.
 claim never uses Desk.restore except [game.step_back, game.step_forward]

@@ -1,7 +1,7 @@
 // What the page does when its saves fail, and once there's room again.
 import json
 import random
-import test_tabs { BrowserTab, css, open_tab }
+import test_tabs { BrowserTab, css, open_tab, wait }
 import ./rules/progress { Progress }
 import ./rules/rounds { Round }
 import ./steps { clear_site_data, loops, mail, open_round, read_dials, set_dials, win_round }
@@ -45,6 +45,17 @@ test "a postmark that can't be saved comes with a warning, though an earlier one
   expect not is_warning(tab)
   mail(tab)
   expect tab.is_visible("Postmarks 2/7") and is_warning(tab)
+}
+
+test "warnings don't pile up, however many postmarks can't be saved" {
+  tab = win_and_run_out_of_room()
+  set_dials(tab, loops[1])
+  for _ in 0..2 {
+    for _ in 0..2 { mail(tab) }
+    tab.click("Dismiss")
+    wait(1s)
+    expect not is_warning(tab)
+  }
 }
 
 // What the player has made of the first three rounds, whose loops stay closed through a few nudges.

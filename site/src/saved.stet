@@ -1,5 +1,6 @@
 // The player's progress, which the browser keeps.
 import json
+import notices
 import storage
 import widgets/toasts
 import ./rules/desk { Draft }
@@ -9,6 +10,7 @@ import ./rules/rounds { Round }
 import ./rules/salvage
 
 const storage_key = "progress"
+const unsaved_warning = "Your changes couldn't be saved on this device."
 
 // The slot refuses text that has any damage. It keeps the value that it had, if any, and copies
 // that text to "progress.unread" before it next saves.
@@ -20,15 +22,24 @@ live slot = storage.slot(
   on.outside_change: collect_again(),
 )
 
-live watcher = storage.watch(storage_key, on.outside_change: look_for_damage())
+live watcher = storage.watch(storage_key, on.outside_change: look_again())
 var damaged_text = stored_damage()
 var earned_here: List<Postmark> = []
 var unsaved_drafts = Map<Round, Draft>()
 
+// An open tab keeps what it has when the site's data is cleared.
+var last_known = Progress()
+
 live salvaged = @damaged_text.map(text => salvage.read_pieces(text, known: @slot.value))
 
-pub live progress = @slot.found else @salvaged else Progress()
+pub live progress = @slot.found else @salvaged else @last_known
 pub live postmarks = Round.all.filter_map(round => @progress.postmark(round))
+
+task remember {
+  restart on @progress
+
+  @last_known = @progress
+}
 
 task warn_on_opening {
   if @damaged_text is not none { warn() }
@@ -42,11 +53,26 @@ pub fn keep_draft(round: Round, draft: Draft) {
 }
 
 pub fn collect(earned: Postmark) {
-  mend()
+  was_dismissed = @slot.has_failed and not notices.all.any(shown => shown.text == unsaved_warning)
   if not @earned_here.has(earned) { @earned_here.push(earned) }
-  @slot.change(it => it.collect(earned))
+  keep_postmark(earned)
+  if was_dismissed and @slot.has_failed { warn_again() }
+}
+
+// The slot's own notice stays dismissed for as long as its saves go on failing.
+action warn_again() {
+  skip if running
+
+  _ = await toasts.show_with_button(unsaved_warning, "OK", kind: :error, duration: 0s)
+}
+
+fn keep_postmark(postmark: Postmark) {
+  mend()
+  @slot.change(it => it.collect(postmark))
   finish_saving()
 }
+
+fn is_cleared() -> Bool { Storage.get(:local, storage_key) is none }
 
 fn stored_damage() -> Text? {
   text = try Storage.get(:local, storage_key)
@@ -67,16 +93,28 @@ fn look_for_damage() {
   @damaged_text = found
 }
 
-// Saves what can be read of damaged text. After a failed save, `finish_saving` does that.
+// Once full storage is cleared, this saves at once. Otherwise a new tab could open first, and its
+// first plan would pass for a newer one than this tab's.
+fn look_again() {
+  look_for_damage()
+  if @slot.has_failed and is_cleared() {
+    keep_draft(@progress.round, @progress.draft(@progress.round))
+  }
+}
+
+// Saves what can be read of damaged text, or puts back what was cleared. After a failed save,
+// `finish_saving` does that.
 fn mend() {
   look_for_damage()
-  if not @slot.has_failed and @salvaged is some(salvaged) { @slot.set(salvaged) }
+  if @slot.has_failed { return }
+  if @salvaged is some(salvaged) { @slot.set(salvaged) }
+  if is_cleared() { @slot.set(@progress) }
 }
 
 // The browser has no lock on its storage, so another tab can save over a postmark that it hadn't
 // heard of yet.
 fn collect_again() {
-  for earned in copy @earned_here { collect(earned) }
+  for earned in copy @earned_here { keep_postmark(earned) }
 }
 
 // Once a save has failed, the slot won't save over another tab's, even when there's room again. So
@@ -85,23 +123,31 @@ fn finish_saving() {
   if @slot.has_failed and stored_progress() is some(stored) {
     var merged = stored
     for postmark in @postmarks { merged.collect(postmark) }
-    for round, draft in @unsaved_drafts { merged.keep_draft(round, draft) }
+    for round in Round.all {
+      newest =
+        @unsaved_drafts.get(round) else merged.kept_draft(round) else @progress.kept_draft(round)
+      if newest is some(draft) { merged.keep_draft(round, draft) }
+    }
 
     // The next visit opens at this tab's round.
     merged.keep_draft(@progress.round, merged.draft(@progress.round))
     @slot.set(merged)
   }
 
-  if not @slot.has_failed { @unsaved_drafts.clear() }
+  if @slot.has_failed { return }
+  @unsaved_drafts.clear()
+  warn_again.stop()
 }
 
-// It's none if it looks like another version's, with more fields than this one or nothing to keep.
+// It's none if it looks like another version's: JSON with more fields than this one's, or with
+// nothing to keep.
 fn stored_progress() -> Progress? {
   if @damaged_text is some(damaged) {
+    _ = json.parse(damaged) catch _ { return @salvaged }
     return if salvage.read_pieces(damaged) == Progress() { none } else { @salvaged }
   }
 
-  text = try Storage.get(:local, storage_key)
+  text = Storage.get(:local, storage_key) else return Progress()
   stored = try json.try_decode<Progress>(text)
   if salvage.write(stored) == text { stored } else { none }
 }
