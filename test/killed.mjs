@@ -1,0 +1,96 @@
+#!/usr/bin/env node
+// Kills a real Chromium, which a page test can't do, and looks at what its next visit has.
+import assert from "node:assert/strict";
+import { mkdtempSync, rmSync } from "node:fs";
+import { tmpdir } from "node:os";
+import { join } from "node:path";
+import { setTimeout as sleep } from "node:timers/promises";
+import { launch, serve } from "./parts/chromium.mjs";
+
+const loops = [
+  [120, 404, -28, 21, 11, 382],
+  [33, 184, 27, -40, -137, 430],
+  [76, 158, 152, 44, -166, 441],
+];
+
+setTimeout(() => assert.fail("it took over three minutes"), 180_000).unref();
+const site = await serve(process.env.SITE, process.env.PORT);
+const profile = mkdtempSync(join(tmpdir(), "killed-"));
+
+const shows = (tab, text) => tab.run((text) => document.body?.innerText.includes(text), text);
+
+async function waitFor(tab, text, seconds) {
+  const deadline = Date.now() + 1000 * seconds;
+  while (!(await shows(tab, text))) {
+    assert(Date.now() < deadline, `the page didn't show "${text}" within ${seconds} s`);
+    await sleep(20);
+  }
+}
+
+async function visit(browser) {
+  const tab = await browser.openTab();
+  await tab.send("Page.navigate", { url: site });
+  await waitFor(tab, "Postmarks", 60);
+  return tab;
+}
+
+async function press(tab, label) {
+  await waitFor(tab, label, 30);
+  await tab.run((label) => {
+    [...document.querySelectorAll("button")].find((it) => it.innerText.trim() === label).click();
+  }, label);
+}
+
+function openRound(tab, round) {
+  return tab.run((round) => document.querySelectorAll("[role=tab]")[round].click(), round);
+}
+
+function readDials(tab) {
+  return tab.run(() => [...document.querySelectorAll("[type=range]")].map((it) => +it.value));
+}
+
+async function winRound(tab, round) {
+  await openRound(tab, round);
+  for (const [dial, setting] of loops[round].entries()) {
+    await tab.run((dial, setting) => {
+      const slider = document.querySelectorAll("[type=range]")[dial];
+      slider.value = setting;
+      for (const type of ["input", "change"]) {
+        slider.dispatchEvent(new Event(type, { bubbles: true }));
+      }
+    }, dial, setting);
+  }
+
+  for (const label of ["Mail it", "Skip", "Keep tuning"]) await press(tab, label);
+}
+
+// Chromium writes localStorage to disk a few seconds after the page opens, and then waits a minute.
+let browser = launch(profile);
+let tab = await visit(browser);
+for (const round of loops.keys()) {
+  await sleep(8000);
+  await winRound(tab, round);
+}
+
+await sleep(5000);
+await browser.kill();
+
+browser = launch(profile);
+tab = await visit(browser);
+await waitFor(tab, "Postmarks 3/7", 2);
+for (const [round, loop] of loops.entries()) {
+  await openRound(tab, round);
+  assert.deepEqual(await readDials(tab), loop);
+}
+
+// With no tab open, clearing the site's data leaves nothing to come back.
+await tab.close();
+await sleep(1000);
+const settings = await browser.openTab();
+await settings.send("Storage.clearDataForOrigin", { origin: site, storageTypes: "all" });
+tab = await visit(browser);
+await sleep(2000);
+assert(await shows(tab, "Postmarks 0/7"), "the page didn't start afresh");
+
+await browser.kill();
+rmSync(profile, { recursive: true, maxRetries: 5 });
