@@ -66,31 +66,35 @@ async function winRound(tab, round) {
 
 // Chromium writes localStorage to disk a few seconds after the page opens, and then waits a minute.
 let browser = launch(profile);
-let tab = await visit(browser);
+const first = await visit(browser);
 for (const round of loops.keys()) {
   await sleep(8000);
-  await winRound(tab, round);
+  await winRound(first, round);
 }
 
 await sleep(5000);
-await browser.kill();
 
-browser = launch(profile);
-tab = await visit(browser);
-await waitFor(tab, "Postmarks 3/7", 2);
-for (const [round, loop] of loops.entries()) {
-  await openRound(tab, round);
-  assert.deepEqual(await readDials(tab), loop);
+// The second kill comes before what was recovered is on disk, and then three tabs open at once.
+let tabs;
+for (const count of [1, 3]) {
+  await browser.kill();
+  browser = launch(profile);
+  tabs = await Promise.all(Array.from({ length: count }, () => visit(browser)));
+  await Promise.all(tabs.map((tab) => waitFor(tab, "Postmarks 3/7", 2)));
+  for (const [round, loop] of loops.entries()) {
+    await openRound(tabs[0], round);
+    assert.deepEqual(await readDials(tabs[0]), loop);
+  }
 }
 
 // With no tab open, clearing the site's data leaves nothing to come back.
-await tab.close();
+for (const tab of tabs) await tab.close();
 await sleep(1000);
 const settings = await browser.openTab();
 await settings.send("Storage.clearDataForOrigin", { origin: site, storageTypes: "all" });
-tab = await visit(browser);
+const last = await visit(browser);
 await sleep(2000);
-assert(await shows(tab, "Postmarks 0/7"), "the page didn't start afresh");
+assert(await shows(last, "Postmarks 0/7"), "the page didn't start afresh");
 
 await browser.kill();
 rmSync(profile, { recursive: true, maxRetries: 5 });

@@ -21,8 +21,8 @@ import ./views/timeline { Timeline }
 import ./views/toolbar { Toolbar }
 import ./views/verdict { Verdict }
 
-// What's saved changes only in these two ways.
-claim never uses Storage.set except [saved.keep_draft, saved.keep_postmark]
+// What's saved changes only in these three ways.
+claim never uses Storage.set except [saved.keep_draft, saved.keep_postmark, saved.recover]
 
 // Only Undo and Redo can put back a plan along with pins and a mark of their own.
 claim never uses Desk.restore except [game.step_back, game.step_forward]

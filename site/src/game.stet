@@ -39,6 +39,12 @@ task follow_other_tabs {
   if saved.progress.kept_draft(@round) is some(draft) and draft != @desk.draft { load(@round) }
 }
 
+task reopen_after_kill {
+  restart on saved.recovered_round
+
+  if saved.recovered_round is some(round) { open(round) }
+}
+
 pub fn open(round: Round) {
   if round != @round { load(round) }
 }

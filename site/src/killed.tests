@@ -1,7 +1,8 @@
 // What the page has after its browser was killed. test/killed.mjs kills a real one.
+import json
 import random
 import test_tabs { BrowserTab, TabStorageArea, css, open_blank_tab, open_tab, wait }
-import ./steps { open_round, read_dials, win_round }
+import ./steps { loops, open_round, read_dials, saved_attempt, win_round }
 
 with test_tabs
 
@@ -13,17 +14,19 @@ fn all_stored(tab: BrowserTab) -> List<Stored> {
   })
 }
 
-// A kill takes every area back to what had reached the disk. Stet puts back `:unsent` alone, a
-// moment after the page opens.
+// A kill takes `:local` back to what had reached the disk. Stet puts back `:unsent`, a moment after
+// the page opens.
 fn kill_and_reopen(tab: BrowserTab, on_disk: [Stored]) -> BrowserTab {
   wait(5s)
   newest = all_stored(tab)
   tab.close()
   wait(1s)
 
-  reopened = open_blank_tab()
-  for it in newest { reopened.store(it.area, it.key, none) }
-  for it in on_disk { reopened.store(it.area, it.key, it.text) }
+  reopened = open_blank_tab(browser: "reopened")
+  for it in on_disk.filter(stored => stored.area == :local) {
+    reopened.store(it.area, it.key, it.text)
+  }
+
   reopened.visit("/")
   wait(100ms)
   for it in newest.filter(stored => stored.area == :unsent) {
@@ -74,4 +77,55 @@ test "wherever the disk had got to, the page comes back as one that was closed p
 
   closed.reload()
   expect all_shown(kill_and_reopen(killed, on_disk)) == all_shown(closed)
+}
+
+test "a save that has no spare opens whole, and outlasts a change and a reload or a kill" {
+  set_time_limit(2m)
+  pins = `"pins":{"aim":false,"speed":false,"exit_tick":false,"exit_place":false,`
+    + `"exit_angle":false,"exit_speed":true},"is_assisted"`
+  plan = saved_attempt("return_to_sender", loops[2]).replace(`"is_assisted"`, pins)
+  red = saved_attempt("front_counter", loops[0])
+  blue = saved_attempt("express_lane", loops[1], is_assisted: true)
+  first = steps.open_saved(steps.saved_text("return_to_sender", [plan], [red, blue]))
+  on_disk = all_stored(first)
+  expect first.is_visible("Postmarks 2/7") and first.is_disabled("Exit speed")
+  expect not first.has_text(css("body"), "couldn't be")
+
+  first.click("Throw speed up")
+  is_killed = each(false, true)
+  tab = if is_killed { kill_and_reopen(first, on_disk) } else { first }
+  tab.reload()
+  expect tab.value("Throw speed") == "159" and tab.is_disabled("Exit speed")
+  tab.click("Postmarks 2/7")
+  expect tab.attribute(css("svg.assisted"), "aria-label") == some("Postmark for Express Lane")
+}
+
+test "a spare that another tab saves is never taken for one that has come back" {
+  (tab, other) = (open_tab("/"), open_tab("/"))
+  wait(1s)
+  other.type("Exit time", "12")
+  stale = other.stored(:unsent, "spare")
+  other.type("Exit time", "34")
+  other.close()
+  tab.store(:unsent, "spare", stale)
+  expect tab.value("Exit time") == "34"
+}
+
+test "a spare comes back though the clock has been set back since it was saved" {
+  tab = open_tab("/")
+  text = steps.saved_text("front_counter", [], [saved_attempt("front_counter", loops[0])])
+  tab.store(:unsent, "spare", "\{\"text\":{json.encode(text)},\"saved_at_ms\":4000000000000\}")
+  expect tab.is_visible("Postmarks 1/7")
+}
+
+test "a postmark that's saved with no room for its spare comes with a warning" {
+  tab = open_tab("/")
+  win_round(tab, 0)
+  tab.store(:unsent, "spare", none)
+  tab.set_storage_full(true)
+  for _ in 0..2 {
+    steps.mail(tab)
+    expect tab.has_text(css("body"), "couldn't be saved")
+    tab.click("Dismiss")
+  }
 }

@@ -1,5 +1,5 @@
 // The player's progress, which the browser keeps.
-import json
+import json { Json }
 import notices
 import storage
 import widgets/toasts
@@ -10,6 +10,7 @@ import ./rules/rounds { Round }
 import ./rules/salvage
 
 const storage_key = "progress"
+const spare_key = "spare"
 const unsaved_warning = "Your changes couldn't be saved on this device."
 
 // The slot refuses text that has any damage. It keeps the value that it had, if any, and copies
@@ -22,6 +23,17 @@ live slot = storage.slot(
   on.outside_change: collect_again(),
 )
 
+// A killed browser can undo a minute of the slot's saves, so each is copied to an area that
+// outlasts that. The slot can't move there, since earlier versions of the page share its key.
+data Spare is Json { text: Text = "", saved_at_ms: Int = 0 }
+
+live spare = storage.slot(spare_key, Spare {}, area: :unsent, on.outside_change: recover())
+var opened_at = Clock.now()
+
+// The round that was open when the browser was killed, once that's known.
+pub var recovered_round: Round? = none
+
+live has_failed = @slot.has_failed or @spare.has_failed
 live watcher = storage.watch(storage_key, on.outside_change: look_again())
 var damaged_text = stored_damage()
 var earned_here: List<Postmark> = []
@@ -53,10 +65,10 @@ pub fn keep_draft(round: Round, draft: Draft) {
 }
 
 pub fn collect(earned: Postmark) {
-  was_dismissed = @slot.has_failed and not notices.all.any(shown => shown.text == unsaved_warning)
+  was_dismissed = @has_failed and not notices.all.any(shown => shown.text == unsaved_warning)
   if not @earned_here.has(earned) { @earned_here.push(earned) }
   keep_postmark(earned)
-  if was_dismissed and @slot.has_failed { warn_again() }
+  if was_dismissed and @has_failed { warn_again() }
 }
 
 // The slot's own notice stays dismissed for as long as its saves go on failing.
@@ -136,7 +148,36 @@ fn finish_saving() {
 
   if @slot.has_failed { return }
   @unsaved_drafts.clear()
-  warn_again.stop()
+  keep_spare()
+  if not @spare.has_failed { warn_again.stop() }
+}
+
+// A spare that's up to date keeps its time, so that each tab that opens after a kill recovers it.
+fn keep_spare() {
+  stored = json.try_decode<Spare>(Storage.get(:unsent, spare_key) else "") else Spare {}
+  if @spare.has_failed or salvage.read_whole(stored.text) != some(@progress) {
+    @spare.set(Spare { text: salvage.write(@progress), saved_at_ms: Clock.now().ms() })
+  }
+}
+
+// After a kill, the spare comes back a moment after the page opens. Another tab's save changes it
+// too, but that one was made while this page was open.
+fn recover() {
+  found = @spare.found else return
+  if @opened_at.ms() <= found.saved_at_ms <= Clock.now().ms() { return }
+  last_saved = salvage.read_whole(found.text) else return
+  if last_saved == @progress { return }
+
+  mend()
+  for round in Round.all {
+    if last_saved.postmark(round) is some(postmark) { @earned_here.push(postmark) }
+    if last_saved.kept_draft(round) is some(draft) { @unsaved_drafts[round] = draft }
+  }
+
+  // It's one save, since a tab that heard only part of it could save over the rest.
+  @slot.change(it => it = salvage.read_pieces(found.text, known: it))
+  finish_saving()
+  @recovered_round = last_saved.round
 }
 
 // It's none if it looks like another version's: JSON with more fields than this one's, or with
