@@ -55,3 +55,84 @@ test "a swipe up from each slider scrolls the page and leaves the plan, and a ta
   tab.click("Undo")
   expect tab.value("Exit time setting") == "−0.28 s" and tab.is_disabled("Undo")
 }
+
+// This leaves something to undo and to redo, an offer, and a parcel that's on its way.
+fn open_busy_phone() -> BrowserTab {
+  tab = open_phone()
+  tab.set_frame_rate(1)
+  for button in ["Exit time up", "Exit time up", "Undo", "Assist", "Mail it"] { tab.click(button) }
+  tab
+}
+
+test "a touch that scrolls changes nothing, whichever control it starts on and however it goes" {
+  set_time_limit(3m)
+  control = each(
+    "#dial-aim",
+    "#dial-exit_tick",
+    `[aria-label="Exit speed up"]`,
+    `[aria-label="Throw angle down"]`,
+    ".exit_place .pin",
+    ".exit_angle .setting",
+    ".cells",
+  )
+  (rest, right, down) = each((0ms, 60.0, 90.0), (600ms, -30.0, -120.0))
+
+  tab = open_busy_phone()
+  before = (read_dials(tab), steps.figures(tab), tab.texts(css(".offer")))
+  saved = tab.stored(:local, "progress")
+  from = touch(tab, css(control), 0.75)
+  top = tab.bounding_box(page).y
+  wait(rest)
+  slide(tab, from, right, down)
+  tab.finger_up()
+  expect (tab.bounding_box(page).y - top) / down > 0.4
+  expect (read_dials(tab), steps.figures(tab), tab.texts(css(".offer"))) == before
+  expect tab.stored(:local, "progress") == saved and tab.is_visible("Skip")
+
+  tab.click("Redo")
+  expect tab.value("Exit time") == "52" and tab.is_disabled("Redo")
+  for _ in 0..2 { tab.click("Undo") }
+  expect tab.value("Exit time") == "50" and tab.is_disabled("Undo")
+}
+
+test "a sideways drag moves its dial as it goes, and is one step to undo" {
+  set_time_limit(2m)
+  tab = open_phone()
+  for (share, right) in [(0.75, -80.0), (0.1, 60.0)] {
+    before = tab.value("Exit time setting")
+    slide(tab, touch(tab, slider(:exit_tick), share), right, 10.0)
+    dragged_to = tab.value("Exit time setting")
+    tab.finger_up()
+    expect dragged_to != before and tab.value("Exit time setting") == dragged_to
+  }
+
+  for _ in 0..2 { tab.click("Undo") }
+  expect tab.value("Exit time") == "50" and tab.is_disabled("Undo")
+}
+
+test "a finger that's held on a button still repeats it" {
+  tab = open_phone()
+  _ = touch(tab, "Exit time down", 0.5)
+  wait(820ms)
+  tab.finger_up()
+  expect tab.value("Exit time") == "40"
+}
+
+test "after a swipe from a slider, the keys and the mouse move it at once" {
+  set_time_limit(2m)
+  tab = open_phone()
+
+  // The first of these starts on the thumb.
+  slide(tab, touch(tab, slider(:exit_tick), each(0.5, 0.75)), 0.0, -120.0)
+  tab.finger_up()
+  tab.press_in(slider(:exit_tick), "right")
+  expect tab.value("Exit time setting") == "0.51 s"
+
+  box = tab.bounding_box(slider(:exit_tick))
+  tab.point_at(slider(:exit_tick), box.width * 0.75, 10.0)
+  tab.pointer_down()
+  expect tab.value("Exit time setting") == "1.80 s"
+  tab.point_at(slider(:exit_tick), box.width + 20.0, 10.0)
+  tab.pointer_up()
+  expect tab.value("Exit time setting") == "3.00 s"
+}
