@@ -1,6 +1,6 @@
 // The round that's being played, the player's plan for it, and whether that has been mailed.
 import extra/undo { History }
-import ./rules/desk { Draft, first_draft }
+import ./rules/desk { Desk, Draft, first_draft }
 import ./rules/plan { Dial, Plan }
 import ./rules/playback
 import ./rules/postmark { award }
@@ -10,10 +10,12 @@ import ./saved
 
 pub type Phase = planning | mailing | judged
 
+data Snapshot { desk: Desk, history: History<Draft>, phase: Phase }
+
 var desk = saved.progress.desk(saved.progress.round)
 pub var history = History<Draft>.new()
 pub var phase = Phase.planning
-var is_mid_gesture = false
+var before_gesture: Snapshot? = none
 var seconds_played = 0.0
 
 pub live round = @desk.round
@@ -65,13 +67,24 @@ pub fn resume_planning() {
 // All the adjustments up to the next `end_gesture` are undone together.
 pub fn adjust(plan: Plan) {
   if @pins.limit(@plan, plan) == @plan { return }
-  if not @is_mid_gesture { @history.record(@desk.draft) }
+  if @before_gesture is none {
+    @before_gesture = Snapshot { desk: @desk, history: @history, phase: @phase }
+    @history.record(@desk.draft)
+  }
+
   @desk.adjust(plan)
-  resume_planning()
-  @is_mid_gesture = true
+  @phase = :planning
 }
 
-pub fn end_gesture() { @is_mid_gesture = false }
+pub fn end_gesture() { @before_gesture = none }
+
+// Leaves everything as it was before the gesture's first adjustment.
+pub fn cancel_gesture() {
+  before = @before_gesture.take() else return
+  @desk = before.desk
+  @history = before.history
+  @phase = before.phase
+}
 
 // An adjustment that's a step to undo by itself.
 pub fn adjust_once(plan: Plan) {

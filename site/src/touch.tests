@@ -20,7 +20,8 @@ fn slider(dial: Dial) -> Text { css("#dial-{dial.name}") }
 // Puts a finger a share of the way along a control, and gives its place in the window. The control
 // is first scrolled to where the page can still go either way.
 fn touch(tab: BrowserTab, target: Str, share: F64) -> (F64, F64) {
-  tab.scroll_by(css(".stage"), 0.0, tab.bounding_box(target).y - 650.0)
+  unscrolled = tab.bounding_box(target)
+  tab.scroll_by(css(".stage"), 0.0, unscrolled.y + unscrolled.height / 2.0 - 600.0)
   box = tab.bounding_box(target)
   tab.finger_down(target, box.width * share, box.height / 2.0)
   (box.x + box.width * share, box.y + box.height / 2.0)
@@ -73,9 +74,9 @@ test "a touch that scrolls changes nothing, whichever control it starts on and h
     `[aria-label="Throw angle down"]`,
     ".exit_place .pin",
     ".exit_angle .setting",
-    ".cells",
+    `[aria-label="Chart cells"]`,
   )
-  (rest, right, down) = each((0ms, 60.0, 90.0), (600ms, -30.0, -120.0))
+  (rest, right, down) = each((0ms, -40.0, 90.0), (600ms, 25.0, -120.0))
 
   tab = open_busy_phone()
   before = (read_dials(tab), steps.figures(tab), tab.texts(css(".offer")))

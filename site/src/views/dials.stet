@@ -6,6 +6,9 @@ import ../rules/survey { survey }
 import ./figure { Figure }
 import ./units
 
+// A browser has begun to scroll, if it's going to, by the time that a finger has gone this far.
+const drag_pixels = 16.0
+
 pub view Dials() {
   <div class="dials">
     <fieldset class="younger">
@@ -29,7 +32,6 @@ pub view Dials() {
 
 view Slider(dial: Dial) {
   live name = units.dial_name(dial)
-  live setting = game.plan.get(dial)
   live is_pinned = game.pins.has(dial)
 
   <div class="slider {dial.name}">
@@ -44,21 +46,58 @@ view Slider(dial: Dial) {
     <label for="dial-{dial.name}">{@name}</label>
     <Figure dial={dial} class="setting"/>
     <Stepper dial={dial} step={-1} aria-label="{@name} down"/>
-    <div class="groove">
-      <Prospects dial={dial}/>
-      <input
-        type="range"
-        id="dial-{dial.name}"
-        min={dial.low}
-        max={dial.high}
-        value={@setting}
-        disabled={@is_pinned}
-        aria-valuetext={units.setting(dial, @setting)}
-        on.input={game.adjust(game.plan.turned(dial, value))}
-        on.change={game.end_gesture()}
-      />
-    </div>
+    <Groove dial={dial} id="dial-{dial.name}"/>
     <Stepper dial={dial} step={1} aria-label="{@name} up"/>
+  </div>
+}
+
+// A browser moves a slider as soon as a finger lands on it, though that finger may go on to scroll.
+// So the setting is held back until the finger lifts, or drags sideways.
+view Groove(dial: Dial, ...input) {
+  var landing: PointerEvent? = none
+  var held_back: Int? = none
+
+  live setting = game.plan.get(dial)
+
+  fn turn(to: Int) {
+    if @landing is none { game.adjust(game.plan.turned(dial, to)) } else { @held_back = to }
+  }
+
+  fn accept() {
+    @landing = none
+    if @held_back.take() is some(to) { turn(to) }
+  }
+
+  fn follow(event: PointerEvent) {
+    from = @landing else return
+    (right, down) = (event.client_x - from.client_x, event.client_y - from.client_y)
+    if event.id == from.id and right.abs() > max(drag_pixels, down.abs()) { accept() }
+  }
+
+  // A finger that scrolls sends no more pointer events, but it's still on the slider until this.
+  fn end_touch() {
+    @landing = none
+    @held_back = none
+    game.end_gesture()
+  }
+
+  <div class="groove" on.pointermove={follow(event)}>
+    <Prospects dial={dial}/>
+    <input
+      ...
+      type="range"
+      min={dial.low}
+      max={dial.high}
+      value={@setting}
+      disabled={game.pins.has(dial)}
+      aria-valuetext={units.setting(dial, @setting)}
+      on.pointerdown={@landing = if event.touch or event.pen { event } else { none }}
+      on.pointerup={accept()}
+      on.touchend={end_touch()}
+      on.touchcancel={end_touch()}
+      on.input={turn(value)}
+      on.change={game.end_gesture()}
+    />
   </div>
 }
 
@@ -96,6 +135,12 @@ view Stepper(dial: Dial, step: Int, ...button) {
     @is_held = false
   }
 
+  // A finger may rest here for long enough to repeat, and then scroll.
+  fn cancel() {
+    if @is_held and @has_repeated { game.cancel_gesture() }
+    let_go()
+  }
+
   <button
     ...
     class="plain"
@@ -106,7 +151,7 @@ view Stepper(dial: Dial, step: Int, ...button) {
     }
     on.pointerup={let_go()}
     on.pointerleave={let_go()}
-    on.pointercancel={let_go()}
+    on.pointercancel={cancel()}
     on.click={click(event)}
   >
     <Icon name={if step < 0 { icons.minus } else { icons.plus }}/>
