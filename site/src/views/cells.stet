@@ -25,12 +25,26 @@ pub view Cells() {
 
 view Picture() {
   var plan_at_press: Plan? = none
+  var last_pointed_from: (F64, F64)? = none
 
   // A click's own position is rounded to a whole pixel, which can be in the next cell.
   var spot_at_release: Spot? = none
 
   live cells = charting.chart.cells(game.room, game.plan)
   live dimmed = @cells.filter(cell => not game.pins.allow(game.plan, cell.plan))
+
+  fn point(event: PointerEvent) {
+    @last_pointed_from = (event.client_x, event.client_y)
+    charting.point_at(spot_under(event))
+  }
+
+  // While the pointer rests, a key or a new layout can part it from the cell in the readout. That's
+  // the one to pick.
+  fn release(event: PointerEvent) {
+    has_moved = @last_pointed_from != some((event.client_x, event.client_y))
+    if has_moved or charting.cursor is none { point(event) }
+    @spot_at_release = charting.cursor
+  }
 
   // The cells shift whenever the plan changes. So after half a double click, or a press that took a
   // typed setting, the one under the pointer isn't the one that was aimed at.
@@ -45,9 +59,9 @@ view Picture() {
     viewBox="{-reach} {-reach} {side} {side}"
     role="presentation"
     on.pointerdown={@plan_at_press = game.plan}
-    on.pointermove={charting.point_at(spot_under(event))}
+    on.pointermove={point(event)}
     on.pointerleave={charting.point_at(none)}
-    on.pointerup={@spot_at_release = spot_under(event)}
+    on.pointerup={release(event)}
     on.click={click(event)}
   >
     for grade in Grade.all {

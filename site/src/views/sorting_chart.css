@@ -17,8 +17,9 @@ select { width: 100%; min-height: 0; height: 1.9rem; padding-block: 0; font-size
 .up { writing-mode: vertical-rl; rotate: 180deg; }
 .across { grid-column: 2; }
 
-/* It keeps its height, so that pointing at a cell moves nothing. */
-#readout { min-height: 2lh; line-height: 1.35; font-variant-numeric: tabular-nums; }
+.readout { position: relative; line-height: 1.35; font-variant-numeric: tabular-nums; }
+.longest { visibility: hidden; }
+#readout { position: absolute; inset: 0; }
 
 /* Where the card lies under the floor and is wide, the cells go beside the rest. */
 @media (min-width: 32rem) and (width < 78rem) {

@@ -2,11 +2,19 @@
 import icons { Icon }
 import ../charting
 import ../game
-import ../rules/chart { Zoom }
-import ../rules/plan { Dial }
+import ../rules/chart { Cell, Spot, Zoom }
+import ../rules/plan { Dial, Plan }
 import ./cells { CellKey, Cells }
 import ./units
 import ./wording
+
+// No real cell takes more letters or digits to describe.
+const wordiest_cell = Cell {
+  spot: Spot {},
+  plan: Plan(-400, 600, -200, -90, -700, 600),
+  outcome: :late(999),
+  grade: :nothing,
+}
 
 pub view SortingChart() {
   fn put_away() {
@@ -66,24 +74,32 @@ view Axis(dial: Dial, ...p) {
   <p ...>"{units.dial_name(dial)}, {units.setting(dial, charting.chart.zoom.steps)} a cell →"</p>
 }
 
+// An unseen copy of the longest reading sets its height, so that pointing at a cell moves nothing.
 view Readout() {
-  <div id="readout" role="status">
-    if charting.pointed is some(cell) {
-      settings = [charting.chart.across, charting.chart.up].map(
-        dial => "{units.dial_name(dial)} {units.setting(dial, cell.plan.get(dial))}"
-      )
-      <p>{settings.join(", ")}</p>
-      <p>
-        "{wording.grade_name(cell.grade)}. Mismatch "
-        <strong>{wording.mismatch(cell.outcome)}</strong>
-        if not game.pins.allow(game.plan, cell.plan) { " (pinned)" }
-      </p>
-    } else if charting.cursor is not none {
-      <p>"That’s beyond a dial’s range."</p>
-    } else {
-      <p class="muted">
-        "Point at a cell, or use the arrow keys. A click, a tap or Enter picks it."
-      </p>
-    }
+  <div class="readout">
+    <div class="longest" aria-hidden="true"><Reading cell={wordiest_cell} is_dimmed={true}/></div>
+    <div id="readout" role="status">
+      if charting.pointed is some(cell) {
+        <Reading cell={cell} is_dimmed={not game.pins.allow(game.plan, cell.plan)}/>
+      } else if charting.cursor is not none {
+        <p>"That’s beyond a dial’s range."</p>
+      } else {
+        <p class="muted">
+          "Point at a cell, or use the arrow keys. A click, a tap or Enter picks it."
+        </p>
+      }
+    </div>
   </div>
+}
+
+view Reading(cell: Cell, is_dimmed: Bool) {
+  settings = [charting.chart.across, charting.chart.up].map(
+    dial => "{units.dial_name(dial)} {units.setting(dial, cell.plan.get(dial))}"
+  )
+  <p>{settings.join(", ")}</p>
+  <p>
+    "{wording.grade_name(cell.grade)}. Mismatch "
+    <strong>{wording.mismatch(cell.outcome)}</strong>
+    if is_dimmed { " (pinned)" }
+  </p>
 }
