@@ -1,5 +1,5 @@
 import test_tabs { css, open_tab, role }
-import ./steps { plan_square_hit }
+import ./steps { open_plan, plan_square_hit }
 
 with test_tabs
 
@@ -68,4 +68,17 @@ test "each round shows its own tolerance" {
     tab.click("Round {i + 1}")
     expect tab.texts(css(".allowed")) == allowed
   }
+}
+
+test "a miss is rounded up to a centimeter, unless it's exactly whole" {
+  (round, dials, width) = each(
+    (3, [76, 160, 153, 36, -170, 440], "900 cm wide"),
+    (7, [317, 407, 42, 38, 107, 409], "900 cm wide"),
+    (1, [120, 388, 86, 11, -109, 366], "540 cm wide"),
+    (1, [208, 404, -28, 21, 11, 382], "439 cm wide"),
+  )
+
+  tab = open_plan(round, dials)
+  tab.press_in("Chart cells", "enter")
+  expect tab.texts(css(".own, #readout strong, .mismatch")) == [width, width, width]
 }
