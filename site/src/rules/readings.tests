@@ -135,9 +135,10 @@ fn check_outcome(room: Room, plan: Plan) {
       expect is_nearest(exit.place, 10.0 * place)
       expect is_nearest(exit.forward, forward) and is_nearest(exit.sideways, sideways)
     }
-    // A miss is rounded up.
+    // A miss is rounded up, unless it's whole but for the arithmetic's own error.
     :missed(centimeters) | :late(centimeters) => {
       expect width > 1e-6 and is_nearest(centimeters, width + 0.5)
+      if width.is_near(width.round(), 1e-10) { expect F64(centimeters) == width.round() }
     }
     :jammed => {}
   }

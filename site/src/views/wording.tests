@@ -30,3 +30,19 @@ test "the words change just where a slower throw runs out of time" {
     for speed in Dial.speed.low..=Dial.speed.high { check_words(round, plan.turned(:speed, speed)) }
   }
 }
+
+// In round 1, a throw at 15 degrees goes straight left, 330 cm below the top. An exit at no angle
+// goes straight right, 360 cm below the top and its position further.
+test "a distance that's exactly whole is given as it is, whether it's short or apart" {
+  room = Round.front_counter.puzzle.room
+  for speed in 60..=71 {
+    expect mismatch(Trial(room, Plan(150, speed, 0, 90, 0, 600)).outcome) == "330 cm short"
+  }
+
+  for place in 31..=90 {
+    for speed in 140..=600 by 20 {
+      expect summary(Trial(room, Plan(150, speed, 0, place, 0, 400)))
+        == "They pass {place - 30} cm apart."
+    }
+  }
+}
