@@ -58,7 +58,7 @@ pub fn Trial.new(room: Room, plan: Plan) -> Trial {
   } else if meeting.is_jammed {
     :jammed
   } else {
-    centimeters = chute.nearest(room.inlet.distance_to(meeting.younger.end().position).ceil())
+    centimeters = chute.rounded_up(room.inlet.distance_to(meeting.younger.end().position))
     if meeting.younger.is_called_off() { :late(centimeters) } else { :missed(centimeters) }
   }
 

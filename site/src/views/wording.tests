@@ -16,7 +16,7 @@ fn check_words(round: Round, plan: Plan) {
   centimeters = round.puzzle.room.inlet.distance_to(run.meeting.younger.end().position)
   if centimeters > 1e-6 and not run.meeting.is_jammed {
     word = if is_called_late { "short" } else { "wide" }
-    expect mismatch(run.outcome) == "{centimeters.ceil().to_fixed(0)} cm {word}"
+    expect mismatch(run.outcome) == "{centimeters.round_to(9).ceil().to_fixed(0)} cm {word}"
   }
 }
 
