@@ -97,7 +97,14 @@ fn is_saved(tab: BrowserTab, model: Model) -> Bool {
     and rounds.map(round => saved.postmark(round) is not none) == model.is_postmarked
 }
 
-type Way = elsewhere | cleared | cleared_unheard | blanked | cleared_and_reopened | saved_afresh
+type Way =
+  | elsewhere
+  | cleared
+  | cleared_unheard
+  | blanked
+  | cleared_and_reopened
+  | cleared_and_put_back
+  | saved_afresh
 
 test "however room is made, the tab's next change saves all that it has" {
   set_time_limit(3m)
@@ -115,6 +122,12 @@ test "however room is made, the tab's next change saves all that it has" {
     :cleared_and_reopened => {
       clear_site_data(tab)
       open_tab("/").close()
+    }
+    // Another tab that's open puts back its older copy, before it has heard from this one.
+    :cleared_and_put_back => {
+      older = tab.stored(:local, "progress")
+      clear_site_data(tab)
+      tab.store(:local, "progress", older)
     }
     :saved_afresh => tab.store(:local, "progress", steps.saved_text("forwarding", [], []))
   }

@@ -3,7 +3,7 @@ import json { Json }
 import notices
 import storage
 import widgets/toasts
-import ./rules/desk { Draft }
+import ./rules/desk { Draft, first_draft }
 import ./rules/postmark { Postmark }
 import ./rules/progress { Progress }
 import ./rules/rounds { Round }
@@ -41,6 +41,7 @@ var unsaved_drafts = Map<Round, Draft>()
 
 // An open tab keeps what it has when the site's data is cleared.
 var last_known = Progress()
+var was_cleared = false
 
 live salvaged = @damaged_text.map(text => salvage.read_pieces(text, known: @slot.value))
 
@@ -71,13 +72,6 @@ pub fn collect(earned: Postmark) {
   if was_dismissed and @has_failed { warn_again() }
 }
 
-// The slot's own notice stays dismissed for as long as its saves go on failing.
-action warn_again() {
-  skip if running
-
-  _ = await toasts.show_with_button(unsaved_warning, "OK", kind: :error, duration: 0s)
-}
-
 fn keep_postmark(postmark: Postmark) {
   mend()
   @slot.change(it => it.collect(postmark))
@@ -99,19 +93,22 @@ action warn() {
   _ = await toasts.show_with_button(message, "OK", kind: :warning, duration: 0s)
 }
 
+// The slot's own notice stays dismissed for as long as its saves go on failing.
+action warn_again() {
+  skip if running
+
+  _ = await toasts.show_with_button(unsaved_warning, "OK", kind: :error, duration: 0s)
+}
+
 fn look_for_damage() {
   found = stored_damage()
   if found is not none and found != @damaged_text { warn() }
   @damaged_text = found
 }
 
-// Once full storage is cleared, this saves at once. Otherwise a new tab could open first, and its
-// first plan would pass for a newer one than this tab's.
 fn look_again() {
   look_for_damage()
-  if @slot.has_failed and is_cleared() {
-    keep_draft(@progress.round, @progress.draft(@progress.round))
-  }
+  if is_cleared() { @was_cleared = true }
 }
 
 // Saves what can be read of damaged text, or puts back what was cleared. After a failed save,
@@ -136,9 +133,9 @@ fn finish_saving() {
     var merged = stored
     for postmark in @postmarks { merged.collect(postmark) }
     for round in Round.all {
-      newest =
-        @unsaved_drafts.get(round) else merged.kept_draft(round) else @progress.kept_draft(round)
-      if newest is some(draft) { merged.keep_draft(round, draft) }
+      if newest_draft(round, merged.kept_draft(round)) is some(draft) {
+        merged.keep_draft(round, draft)
+      }
     }
 
     // The next visit opens at this tab's round.
@@ -148,8 +145,28 @@ fn finish_saving() {
 
   if @slot.has_failed { return }
   @unsaved_drafts.clear()
+  @was_cleared = false
   keep_spare()
   if not @spare.has_failed { warn_again.stop() }
+}
+
+// A tab that opens on cleared storage saves a first plan, which is no newer than this tab's.
+fn newest_draft(round: Round, stored: Draft?) -> Draft? {
+  is_lost = stored is none or (@was_cleared and stored == some(first_draft(round)))
+  @unsaved_drafts.get(round) else if is_lost { @progress.kept_draft(round) } else { stored }
+}
+
+// It's none if it looks like another version's: JSON with more fields than this one's, or with
+// nothing to keep.
+fn stored_progress() -> Progress? {
+  if @damaged_text is some(damaged) {
+    _ = json.parse(damaged) catch _ { return @salvaged }
+    return if salvage.read_pieces(damaged) == Progress() { none } else { @salvaged }
+  }
+
+  text = Storage.get(:local, storage_key) else return Progress()
+  stored = try json.try_decode<Progress>(text)
+  if salvage.write(stored) == text { stored } else { none }
 }
 
 // A spare that's up to date keeps its time, so that each tab that opens after a kill recovers it.
@@ -178,17 +195,4 @@ fn recover() {
   @slot.change(it => it = salvage.read_pieces(found.text, known: it))
   finish_saving()
   @recovered_round = last_saved.round
-}
-
-// It's none if it looks like another version's: JSON with more fields than this one's, or with
-// nothing to keep.
-fn stored_progress() -> Progress? {
-  if @damaged_text is some(damaged) {
-    _ = json.parse(damaged) catch _ { return @salvaged }
-    return if salvage.read_pieces(damaged) == Progress() { none } else { @salvaged }
-  }
-
-  text = Storage.get(:local, storage_key) else return Progress()
-  stored = try json.try_decode<Progress>(text)
-  if salvage.write(stored) == text { stored } else { none }
 }
