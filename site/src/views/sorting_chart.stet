@@ -96,6 +96,7 @@ view Reading(cell: Cell, is_dimmed: Bool) {
   settings = [charting.chart.across, charting.chart.up].map(
     dial => "{units.dial_name(dial)} {units.setting(dial, cell.plan.get(dial))}"
   )
+
   <p>{settings.join(", ")}</p>
   <p>
     "{wording.grade_name(cell.grade)}. Mismatch "
