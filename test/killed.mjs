@@ -7,11 +7,11 @@ import { join } from "node:path";
 import { setTimeout as sleep } from "node:timers/promises";
 import { launch, serve } from "./parts/chromium.mjs";
 
-const loops = [
-  [120, 404, -28, 21, 11, 382],
-  [33, 184, 27, -40, -137, 430],
-  [76, 158, 152, 44, -166, 441],
-];
+const loops = new Map([
+  [1, [120, 404, -28, 21, 11, 382]],
+  [2, [33, 184, 27, -40, -137, 430]],
+  [3, [76, 158, 152, 44, -166, 441]],
+]);
 
 setTimeout(() => assert.fail("it took over three minutes"), 180_000).unref();
 const site = await serve(process.env.SITE, process.env.PORT);
@@ -42,7 +42,7 @@ async function press(tab, label) {
 }
 
 function openRound(tab, round) {
-  return tab.run((round) => document.querySelectorAll("[role=tab]")[round].click(), round);
+  return tab.run((round) => document.querySelectorAll("[role=tab]")[round - 1].click(), round);
 }
 
 function readDials(tab) {
@@ -51,7 +51,7 @@ function readDials(tab) {
 
 async function winRound(tab, round) {
   await openRound(tab, round);
-  for (const [dial, setting] of loops[round].entries()) {
+  for (const [dial, setting] of loops.get(round).entries()) {
     await tab.run((dial, setting) => {
       const slider = document.querySelectorAll("[type=range]")[dial];
       slider.value = setting;

@@ -1,4 +1,5 @@
 import test_tabs { css, open_tab, role, wait }
+import ./steps { open_round }
 
 with test_tabs
 
@@ -9,9 +10,17 @@ test "the first round shows both parcels, and where each is heading" {
   expect tab.attribute(css(".parcel.older"), "transform") == some("translate(0 381) scale(1)")
 }
 
+test "the tabs are named for their rounds, in order" {
+  tab = open_tab("/")
+  for round in 1..=7 {
+    open_round(tab, round)
+    expect tab.attribute("Round {round}", "aria-selected") == some("true")
+  }
+}
+
 test "a tab opens its round" {
   tab = open_tab("/")
-  tab.click("Round 2")
+  open_round(tab, 2)
   expect tab.texts(css(".room h2")) == ["Express Lane"]
 
   // The throw is 30 degrees left of straight up, and the older self climbs at 13.7 degrees.
@@ -35,7 +44,7 @@ test "each round's mouths are drawn where they really are, and as wide" {
 
   tab = open_tab("/")
   for i, (inlet, outlet) in mouths {
-    tab.click("Round {i + 1}")
+    open_round(tab, i + 1)
     expect tab.attribute(css(".inlet"), "transform") == some(inlet)
     expect tab.attribute(css(".outlet"), "transform") == some(outlet)
     expect tab.attribute(css(".inlet .lip"), "d") == some("M-4 -90 V90")
@@ -77,7 +86,7 @@ test "the help covers the chart, pins and typing" {
 test "the page fits a phone" {
   tab = open_tab("/")
   tab.resize(each(320, 390), 700)
-  tab.click("Round 7")
+  open_round(tab, 7)
   expect not tab.overflows_horizontally(css("html, .docket, .gauge"))
   tab.click("Assist")
   tab.click("Apply")

@@ -1,4 +1,5 @@
 import test_tabs { BrowserTab, css, open_tab }
+import ./steps { open_round, visit_round }
 
 with test_tabs
 
@@ -20,14 +21,8 @@ fn drawn_spots(tab: BrowserTab) -> List<(Int, Int)> {
   going_in(tab) + others.flat_map(class => spots(tab, class))
 }
 
-fn open_round(number: Int) -> BrowserTab {
-  tab = open_tab("/")
-  tab.click("Round {number}")
-  tab
-}
-
 test "the chart starts at Wide, draws each cell in range once, and marks those that close" {
-  tab = open_round(2)
+  tab = visit_round(2)
   expect tab.texts(css(".plot p"))
     == ["Throw speed, 20 cm/s a cell →", "Throw angle, 2.0° a cell →"]
   drawn = drawn_spots(tab)
@@ -64,7 +59,7 @@ test "the two dials are always different" {
 }
 
 test "just the cells that would move a pinned dial are dimmed" {
-  tab = open_round(2)
+  tab = visit_round(2)
   for button in ["Pin Exit time", "Pin Throw angle"] { tab.click(button) }
   dimmed = spots(tab, "dimmed")
   expect dimmed.size == 19 * 25 and dimmed.all(spot => spot.0 != 0)
@@ -93,13 +88,13 @@ test "at 1280 by 800, the chart, floor and gauges are in sight together" {
   tab = open_tab("/")
   tab.resize(1280, 800)
   for number in 1..=7 {
-    tab.click("Round {number}")
+    open_round(tab, number)
     check_in_sight(tab, 1280.0, [".chart", ".stage", ".gauges", ".mismatch", ".timeline"])
   }
 }
 
 test "at 390 by 800, so are the chart and the mismatch, under the floor" {
-  tab = open_round(5)
+  tab = visit_round(5)
   tab.resize(390, 800)
   tab.scroll_by(css("h1"), 0.0, tab.bounding_box(css(".chart")).y - 258.0)
   check_in_sight(tab, 390.0, [".stage", ".chart"])

@@ -1,6 +1,6 @@
 import test_tabs { css, open_tab }
 import ./rules/plan { Dial }
-import ./steps { figures, open_plan, plan_square_hit }
+import ./steps { figures, open_plan, plan_square_hit, visit_round }
 import ./views/units { dial_name }
 
 with test_tabs
@@ -58,8 +58,7 @@ test "each offer lowers the mismatch that shows, until the clerk says that it ca
 }
 
 test "for a parcel that misses, the clerk finds a way into the chute" {
-  tab = open_tab("/")
-  tab.click("Round {each(2..=7)}")
+  tab = visit_round(each(2..=7))
   expect tab.count(css(".marker")) == 0
   tab.click("Assist")
   expect tab.has_text(note, "this got the parcel into the chute")
@@ -133,8 +132,8 @@ test "a dial that rounds back to where it is isn't listed" {
 }
 
 test "a way into the chute is rounded, but not advice that would then miss it" {
-  tab = open_tab("/")
-  for button in ["Round 7", "Assist"] { tab.click(button) }
+  tab = visit_round(7)
+  tab.click("Assist")
   expect tab.texts(css(".own")) == ["402 cm wide"]
   expect tab.texts(css(".note li")) == ["Throw angle 0.0° → 29.0°"]
   expect tab.texts(css(".promise"))
@@ -148,8 +147,7 @@ test "a way into the chute is rounded, but not advice that would then miss it" {
 
 test "Apply sets just the figures that the note shows, at every offer in every round" {
   set_time_limit(2m)
-  tab = open_tab("/")
-  tab.click(css("[role=tab]:nth-of-type({each(1..=7)})"))
+  tab = visit_round(each(1..=7))
   tab.click("Assist")
   while tab.is_visible("Apply") {
     (before, shown) = (figures(tab), tab.texts(css(".note li")))

@@ -5,15 +5,15 @@ import test_tabs { BrowserTab, css, open_blank_tab, open_tab, wait }
 import ./rules/plan { Dial }
 import ./rules/progress { Progress }
 import ./rules/rounds { Round }
-import ./steps { figures, open_saved, saved_attempt, saved_text }
+import ./steps { figures, loop_for, open_round, open_saved, saved_attempt, saved_text, settings_of }
 
 with test_tabs
 
 const warning = "Some of your saved progress couldn't be read."
 const title = css(".room h2")
 
-const red = saved_attempt("front_counter", [120, 404, -28, 21, 11, 382])
-const blue = saved_attempt("express_lane", [33, 184, 27, -40, -137, 430], is_assisted: true)
+const red = saved_attempt("front_counter", loop_for(1))
+const blue = saved_attempt("express_lane", loop_for(2), is_assisted: true)
 const too_fast = saved_attempt("return_to_sender", [21, 9999, 300, 33, -120, 411])
 const one_bad_plan = saved_text("forwarding", [too_fast], [red, blue])
 
@@ -35,7 +35,7 @@ test "a plan that's out of range is dropped, and all else is kept" {
   tab = open_saved(one_bad_plan)
   expect tab.texts(title) == ["Forwarding"] and inks(tab) == ["red", "blue"]
   expect tab.is_visible(warning)
-  tab.click("Round 3")
+  open_round(tab, 3)
   expect figures(tab) == ["7.6°", "158 cm/s", "1.52 s", "44 cm", "10.0°", "300 cm/s"]
 
   tab.type("Exit time", "34")
@@ -115,7 +115,7 @@ test "a tab that's open puts back the pieces that it had already read" {
   tab = open_saved(saved_text("forwarding", [too_fast.replace("9999", "112")], [red, blue]))
   damaged = each("?", saved_text("forwarding", [too_fast], [red]))
   tab.store(:local, "progress", damaged)
-  tab.click("Round 3")
+  open_round(tab, 3)
   tab.reload()
   expect tab.value("Throw speed") == "112" and inks(tab) == ["red", "blue"]
   expect tab.stored(:local, "progress.unread") == some(damaged)
@@ -132,7 +132,7 @@ test "what could be read is saved once there's room, whether it was damaged befo
   tab.set_storage_full(true)
   tab.visit("/")
   tab.type("Exit time", "12")
-  tab.click("Round 4")
+  open_round(tab, 4)
   tab.set_storage_full(false)
   if not is_damaged_first { tab.store(:local, "progress", one_bad_plan) }
   tab.type("Exit time", "34")
@@ -140,7 +140,7 @@ test "what could be read is saved once there's room, whether it was damaged befo
 
   tab.reload()
   expect tab.value("Exit time") == "34" and inks(tab) == ["red", "blue"]
-  tab.click("Round 5")
+  open_round(tab, 5)
   expect tab.value("Exit time") == "12"
   expect tab.stored(:local, "progress.unread") == some(one_bad_plan)
 }
@@ -148,13 +148,13 @@ test "what could be read is saved once there's room, whether it was damaged befo
 test "two tabs that both meet the damage keep each other's work" {
   first = open_saved(saved_text("forwarding", [], [red, blue]))
   second = open_tab("/")
-  second.click("Round 4")
+  open_round(second, 4)
   first.store(:local, "progress", one_bad_plan)
   first.type("Exit time", "12")
   second.type("Exit time", "34")
   first.reload()
   expect first.value("Exit time") == "34" and inks(first) == ["red", "blue"]
-  first.click("Round 5")
+  open_round(first, 5)
   expect first.value("Exit time") == "12"
   expect first.stored(:local, "progress.unread") == some(one_bad_plan)
 }
@@ -195,7 +195,7 @@ test "whichever pieces are damaged, the page goes on as if just those had never 
   // Every plan closes its loop, so one that's mistaken for a postmark would earn it.
   var drafts = List<Text>(), best = List<Text>()
   for round in Round.all {
-    dials = Dial.all.map(dial => round.puzzle.known_loop.get(dial))
+    dials = settings_of(round.puzzle.known_loop)
     if rng.below(4) > 0 {
       drafts.push(saved_attempt(round.name, dials, rng.below(2) == 0))
     }

@@ -2,7 +2,7 @@ import test_tabs { BrowserTab, css, open_tab, wait }
 import ./rules/plan { Dial }
 import ./rules/rounds { Round }
 import ./rules/trial { Trial }
-import ./steps { figures, open_plan, plan_square_hit }
+import ./steps { figures, open_plan, open_round, plan_square_hit, settings_of }
 
 with test_tabs
 
@@ -57,7 +57,7 @@ test "each change can be undone and redone, and so can starting over" {
 test "Undo doesn't bring one round's plan into another" {
   tab = open_tab("/")
   tab.click("Throw speed up")
-  tab.click("Round 2")
+  open_round(tab, 2)
   expect tab.is_disabled("Undo")
 }
 
@@ -107,7 +107,7 @@ test "every gray gap between a slider's colors has a setting at which they don't
   set_time_limit(2m)
   round = each(Round.all)
   plan = each(round.puzzle.first_plan, round.puzzle.known_loop)
-  tab = open_plan(round.number(), Dial.all.map(dial => plan.get(dial)))
+  tab = open_plan(round.number(), settings_of(plan))
   for dial in Dial.all {
     stretches = painted(tab, dial)
     for i in 1..stretches.size {

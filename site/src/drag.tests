@@ -1,5 +1,5 @@
-import test_tabs { BrowserTab, css, open_tab }
-import ./steps { figures }
+import test_tabs { BrowserTab, css }
+import ./steps { figures, visit_round }
 
 with test_tabs
 
@@ -7,8 +7,7 @@ const stage = css(".stage")
 
 // The throw's arrow then goes straight up from (470, 470), and ends at (470, 340).
 fn open_express_lane() -> BrowserTab {
-  tab = open_tab("/")
-  tab.click("Round 2")
+  tab = visit_round(2)
   tab.type("Throw angle", "50")
   tab.type("Throw speed", "250")
   tab
@@ -69,8 +68,7 @@ test "a second finger doesn't steer, and an interrupted touch lets go" {
 // The first plan's arrow ends at (389, 329.7).
 test "an arrow whose angle is pinned changes only its speed" {
   (to, speed) = each(((470.0, 340.0), "250 cm/s"), ((620.0, 470.0), "300 cm/s"))
-  tab = open_tab("/")
-  tab.click("Round 2")
+  tab = visit_round(2)
   tab.click("Pin Throw angle")
   pull(tab, (389.0, 329.7), to)
   expect throw(tab) == ["−25.0°", speed]

@@ -4,7 +4,10 @@ import random
 import test_tabs { BrowserTab, css, open_tab, wait }
 import ./rules/progress { Progress }
 import ./rules/rounds { Round }
-import ./steps { clear_site_data, loops, mail, open_round, read_dials, set_dials, win_round }
+import ./steps {
+  clear_site_data, loop_for, mail, open_round, open_saved, read_dials, saved_attempt, saved_text,
+  set_dials, win_round,
+}
 
 with test_tabs
 
@@ -14,9 +17,9 @@ fn is_warning(tab: BrowserTab) -> Bool {
 
 fn win_and_run_out_of_room() -> BrowserTab {
   tab = open_tab("/")
-  win_round(tab, 0)
+  win_round(tab, 1)
   tab.set_storage_full(true)
-  open_round(tab, 1)
+  open_round(tab, 2)
   expect is_warning(tab)
   tab
 }
@@ -27,20 +30,20 @@ test "once full storage has been cleared, the tab saves all its postmarks and pl
   if each(true, false) { tab.click("Dismiss") }
   tab.set_storage_full(false)
   clear_site_data(tab)
-  for round in 1..=2 { win_round(tab, round) }
+  for round in 2..=3 { win_round(tab, round) }
   expect not is_warning(tab)
 
   tab.reload()
   expect tab.is_visible("Postmarks 3/7")
-  for round, dials in loops {
+  for round in 1..=3 {
     open_round(tab, round)
-    expect read_dials(tab) == dials
+    expect read_dials(tab) == loop_for(round)
   }
 }
 
 test "a postmark that can't be saved comes with a warning, though an earlier one was dismissed" {
   tab = win_and_run_out_of_room()
-  set_dials(tab, loops[1])
+  set_dials(tab, loop_for(2))
   tab.click("Dismiss")
   expect not is_warning(tab)
   mail(tab)
@@ -49,7 +52,7 @@ test "a postmark that can't be saved comes with a warning, though an earlier one
 
 test "warnings don't pile up, however many postmarks can't be saved" {
   tab = win_and_run_out_of_room()
-  set_dials(tab, loops[1])
+  set_dials(tab, loop_for(2))
   for _ in 0..2 {
     for _ in 0..2 { mail(tab) }
     tab.click("Dismiss")
@@ -60,15 +63,15 @@ test "warnings don't pile up, however many postmarks can't be saved" {
 
 // What the player has made of the first three rounds, whose loops stay closed through a few nudges.
 data Model {
-  round: Int = 0,
-  exit_speeds: List<Int> = [382, 430, 441],
-  is_postmarked: List<Bool> = [true, false, false],
+  round: Int = 1,
+  exit_speeds: Map<Int, Int> = Map.of_pairs([(1, 382), (2, 430), (3, 441)]),
+  postmarked: Set<Int> = Set.of([1]),
 }
 
 // The postmark and the plans are from an earlier visit, so this tab didn't make them.
 fn come_back() -> BrowserTab {
-  plans = List.filled_by(3, i => steps.saved_attempt(Round.all[i].name, loops[i]))
-  steps.open_saved(steps.saved_text("front_counter", plans, plans[..1]))
+  plans = Round.all[..3].map(round => saved_attempt(round.name, loop_for(round.number())))
+  open_saved(saved_text("front_counter", plans, plans[..1]))
 }
 
 type Change = nudge | switch | earn
@@ -80,21 +83,22 @@ fn make_change(tab: BrowserTab, edit model: Model, change: Change) {
       model.exit_speeds[model.round] += 1
     }
     :switch => {
-      model.round = (model.round + 1) % 3
+      model.round = model.round % 3 + 1
       open_round(tab, model.round)
     }
     :earn => {
       mail(tab)
-      model.is_postmarked[model.round] = true
+      model.postmarked.add(model.round)
     }
   }
 }
 
 fn is_saved(tab: BrowserTab, model: Model) -> Bool {
   saved = json.try_decode<Progress>(tab.stored(:local, "progress") else "") else return false
-  rounds = Round.all[..3]
-  rounds.map(round => saved.draft(round).plan.exit_speed) == model.exit_speeds
-    and rounds.map(round => saved.postmark(round) is not none) == model.is_postmarked
+  Round.all[..3].all(round => {
+    saved.draft(round).plan.exit_speed == model.exit_speeds[round.number()]
+      and (saved.postmark(round) is not none) == model.postmarked.has(round.number())
+  })
 }
 
 type Way =
@@ -129,7 +133,7 @@ test "however room is made, the tab's next change saves all that it has" {
       clear_site_data(tab)
       tab.store(:local, "progress", older)
     }
-    :saved_afresh => tab.store(:local, "progress", steps.saved_text("forwarding", [], []))
+    :saved_afresh => tab.store(:local, "progress", saved_text("forwarding", [], []))
   }
 
   make_change(tab, edit model, next)
@@ -152,6 +156,6 @@ test "a change is saved whenever there's room, and a postmark is saved or warned
     make_change(tab, edit model, change)
     if not is_full { expect is_saved(tab, model) and not is_warning(tab) }
     if change == :earn { expect is_saved(tab, model) or is_warning(tab) }
-    expect tab.is_visible("Postmarks {model.is_postmarked.count(it => it)}/7")
+    expect tab.is_visible("Postmarks {model.postmarked.size}/7")
   }
 }

@@ -1,5 +1,5 @@
 import test_tabs { css, open_tab, role }
-import ./steps { open_plan, plan_square_hit }
+import ./steps { open_plan, open_round, plan_square_hit }
 
 with test_tabs
 
@@ -65,7 +65,7 @@ test "each round shows its own tolerance" {
   rounds: List<List<Text>> = [lenient, lenient, lenient, standard, standard, standard, strict]
   expect tab.count(role(:tab)) == rounds.size
   for i, allowed in rounds {
-    tab.click("Round {i + 1}")
+    open_round(tab, i + 1)
     expect tab.texts(css(".allowed")) == allowed
   }
 }

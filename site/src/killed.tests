@@ -2,7 +2,9 @@
 import json
 import random
 import test_tabs { BrowserTab, TabStorageArea, css, open_blank_tab, open_tab, wait }
-import ./steps { loops, open_round, read_dials, saved_attempt, win_round }
+import ./steps {
+  loop_for, mail, open_round, open_saved, read_dials, saved_attempt, saved_text, win_round,
+}
 
 with test_tabs
 
@@ -40,7 +42,7 @@ fn kill_and_reopen(tab: BrowserTab, on_disk: [Stored]) -> BrowserTab {
 fn all_shown(tab: BrowserTab) -> (List<Text>, List<Text>, List<(List<Int>, Int)>) {
   (title, album) = (tab.texts(css(".room h2")), tab.texts(css("[role=tab]")))
   var plans = List<(List<Int>, Int)>()
-  for round in 0..3 {
+  for round in 1..=3 {
     open_round(tab, round)
     plans.push((read_dials(tab), tab.count(css(".pin[aria-pressed=true]"))))
   }
@@ -49,7 +51,7 @@ fn all_shown(tab: BrowserTab) -> (List<Text>, List<Text>, List<(List<Int>, Int)>
 }
 
 fn play_a_step(tab: BrowserTab, edit rng: random.Rng) {
-  round = rng.below(3)
+  round = 1 + rng.below(3)
   open_round(tab, round)
   match rng.below(4) {
     0 => tab.click("Throw speed up")
@@ -83,10 +85,10 @@ test "a save that has no spare opens whole, and outlasts a change and a reload o
   set_time_limit(2m)
   pins = `"pins":{"aim":false,"speed":false,"exit_tick":false,"exit_place":false,`
     + `"exit_angle":false,"exit_speed":true},"is_assisted"`
-  plan = saved_attempt("return_to_sender", loops[2]).replace(`"is_assisted"`, pins)
-  red = saved_attempt("front_counter", loops[0])
-  blue = saved_attempt("express_lane", loops[1], is_assisted: true)
-  first = steps.open_saved(steps.saved_text("return_to_sender", [plan], [red, blue]))
+  plan = saved_attempt("return_to_sender", loop_for(3)).replace(`"is_assisted"`, pins)
+  red = saved_attempt("front_counter", loop_for(1))
+  blue = saved_attempt("express_lane", loop_for(2), is_assisted: true)
+  first = open_saved(saved_text("return_to_sender", [plan], [red, blue]))
   on_disk = all_stored(first)
   expect first.is_visible("Postmarks 2/7") and first.is_disabled("Exit speed")
   expect not first.has_text(css("body"), "couldn't be")
@@ -113,18 +115,18 @@ test "a spare that another tab saves is never taken for one that has come back" 
 
 test "a spare comes back though the clock has been set back since it was saved" {
   tab = open_tab("/")
-  text = steps.saved_text("front_counter", [], [saved_attempt("front_counter", loops[0])])
+  text = saved_text("front_counter", [], [saved_attempt("front_counter", loop_for(1))])
   tab.store(:unsent, "spare", "\{\"text\":{json.encode(text)},\"saved_at_ms\":4000000000000\}")
   expect tab.is_visible("Postmarks 1/7")
 }
 
 test "a postmark that's saved with no room for its spare comes with a warning" {
   tab = open_tab("/")
-  win_round(tab, 0)
+  win_round(tab, 1)
   tab.store(:unsent, "spare", none)
   tab.set_storage_full(true)
   for _ in 0..2 {
-    steps.mail(tab)
+    mail(tab)
     expect tab.has_text(css("body"), "couldn't be saved")
     tab.click("Dismiss")
   }

@@ -1,5 +1,5 @@
 import test_tabs { becomes_true, css, open_tab, wait }
-import ./steps { mail_with_exit_at, open_plan, plan_square_hit }
+import ./steps { mail_with_exit_at, open_plan, plan_square_hit, visit_round }
 
 with test_tabs
 
@@ -65,8 +65,7 @@ test "a double click mails the parcel, and doesn't skip its journey" {
 }
 
 test "the latest exit on the dial is allowed to be late, like any other" {
-  tab = open_tab("/")
-  tab.click("Round 3")
+  tab = visit_round(3)
   tab.type("Throw angle", "21")
   tab.type("Throw speed", "112")
   tab.type("Exit position", "33")

@@ -2,7 +2,7 @@
 import random
 import test_tabs { BrowserTab, css, open_tab }
 import ./rules/plan { Dial }
-import ./steps { figures }
+import ./steps { figures, open_round, visit_round }
 import ./views/units { dial_name }
 
 with test_tabs
@@ -37,8 +37,7 @@ fn paths(tab: BrowserTab, class: Str) -> List<Text?> {
 }
 
 test "two picks close round 5, and mailing it earns a red postmark" {
-  tab = open_tab("/")
-  tab.click("Round 5")
+  tab = visit_round(5)
   first = figures(tab)
   tab.type("Up", "Exit angle")
   point(tab, 0, 0)
@@ -75,8 +74,7 @@ test "pointing changes nothing, and its preview goes when the pointer or the foc
 }
 
 test "a cell that's blank, dimmed or in the middle changes nothing" {
-  tab = open_tab("/")
-  tab.click("Round 2")
+  tab = visit_round(2)
   click(tab, -8, 1)
   expect tab.texts(readout) == ["That’s beyond a dial’s range."] and tab.is_disabled("Undo")
   for button in ["Pin Throw angle", "Assist"] { tab.click(button) }
@@ -135,7 +133,7 @@ test "picking any cell gives the settings, mismatch and paths that it showed, an
   var rng = random.new(each(1..=2))
   tab = open_tab("/")
   for number in 1..=7 {
-    tab.click("Round {number}")
+    open_round(tab, number)
     var dials = Dial.all.map(dial => dial)
     rng.shuffle(edit dials)
     tab.type("Across", dial_name(dials[0]))

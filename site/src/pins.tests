@@ -1,7 +1,7 @@
 import random
 import test_tabs { BrowserTab, css, open_tab, wait }
 import ./rules/plan { Dial }
-import ./steps { enter, open_plan, open_saved, saved_attempt, saved_text }
+import ./steps { enter, loop_for, open_plan, open_round, open_saved, saved_attempt, saved_text }
 import ./views/units { dial_name }
 
 with test_tabs
@@ -92,9 +92,9 @@ test "pins belong to their round's plan, in every tab, and come back with Undo" 
   second = open_tab("/")
   tab.click("Pin Exit time")
   expect pinned(second) == ["Exit time"]
-  second.click("Round 2")
+  open_round(second, 2)
   expect pinned(second).is_empty()
-  second.click("Round 1")
+  open_round(second, 1)
   tab.reload()
   expect pinned(tab) == ["Exit time"]
   tab.click("Start over")
@@ -109,19 +109,19 @@ test "a pin doesn't call back a parcel, and isn't saved with its postmark" {
   for button in ["Mail it", "Pin Exit time", "Skip"] { tab.click(button) }
   expect tab.texts(css(".sorter")) == ["Sorted by hand"]
   text = tab.stored(:local, "progress") else panic("nothing was saved")
-  expect text.contains("\"best\":[{saved_attempt("front_counter", [120, 404, -28, 21, 11, 382])}]")
+  expect text.contains("\"best\":[{saved_attempt("front_counter", loop_for(1))}]")
 }
 
 test "an album from before pins opens as it was, and damaged pins cost only their own plan" {
-  loops = [
-    saved_attempt("front_counter", [120, 404, -28, 21, 11, 382]),
-    saved_attempt("return_to_sender", [76, 158, 152, 44, -166, 441]),
+  attempts = [
+    saved_attempt("front_counter", loop_for(1)),
+    saved_attempt("return_to_sender", loop_for(3)),
   ]
 
-  tab = open_saved(saved_text("return_to_sender", loops, loops))
+  tab = open_saved(saved_text("return_to_sender", attempts, attempts))
   expect tab.value("Exit angle") == "-166" and tab.is_visible("Postmarks 2/7")
   expect pinned(tab).is_empty() and not tab.is_visible(warning)
-  expect tab.stored(:local, "progress") == some(saved_text("return_to_sender", loops, loops))
+  expect tab.stored(:local, "progress") == some(saved_text("return_to_sender", attempts, attempts))
 
   for button in ["Pin Exit angle", "Round 1 (postmarked)", "Pin Exit time"] { tab.click(button) }
   text = tab.stored(:local, "progress") else panic("nothing was saved")

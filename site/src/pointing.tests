@@ -1,6 +1,6 @@
 // Pointing at the chart moves nothing, and a click picks the cell that the readout names.
 import test_tabs { BoundingBox, BrowserTab, css, open_tab }
-import ./steps { figures }
+import ./steps { figures, open_plan }
 
 with test_tabs
 
@@ -48,7 +48,7 @@ test "at any size, reaching a cell moves nothing, and its readout shows in full"
     ("Exit position", "Throw speed", [120, 100, -200, -60, 11, 382]),
   )
 
-  tab = steps.open_plan(1, dials)
+  tab = open_plan(1, dials)
   tab.type("Across", across)
   tab.type("Up", up)
   tab.click("Pin Throw speed")

@@ -1,5 +1,5 @@
 import test_tabs { BrowserTab, css, open_blank_tab, open_tab, role }
-import ./steps { mail_with_exit_at, open_saved, saved_attempt, saved_text }
+import ./steps { loop_for, mail_with_exit_at, open_round, open_saved, saved_attempt, saved_text }
 
 with test_tabs
 
@@ -8,11 +8,11 @@ const done = css(".done")
 test "each round keeps its own plan, through a switch and a reload" {
   tab = open_tab("/")
   tab.type("Exit time", "12")
-  tab.click("Round 3")
+  open_round(tab, 3)
   tab.type("Exit time", "34")
   tab.reload()
   expect tab.texts(css(".room h2")) == ["Return to Sender"] and tab.value("Exit time") == "34"
-  tab.click("Round 1")
+  open_round(tab, 1)
   expect tab.value("Exit time") == "12"
 }
 
@@ -29,7 +29,7 @@ test "a round is done only once a closed loop has been mailed, and then it stays
 
 test "playing in a second tab doesn't lose the first one's postmark" {
   (first, second) = (open_tab("/"), open_tab("/"))
-  second.click("Round 2")
+  open_round(second, 2)
   mail_with_exit_at(first, -28)
   second.type("Exit time", "34")
   first.reload()
@@ -97,7 +97,7 @@ test "an album that's already been saved still has all its postmarks" {
 }
 
 test "a loop that's copied to another round in storage is no postmark there" {
-  dials = [120, 404, -28, 21, 11, 382]
+  dials = loop_for(1)
   tab = open_album([saved_attempt("front_counter", dials), saved_attempt("express_lane", dials)])
   expect tab.count(done) == 1 and tab.is_visible("Round 1 (postmarked)")
 }

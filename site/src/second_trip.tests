@@ -5,7 +5,7 @@ import ./rules/plan { Dial, Plan }
 import ./rules/room { Room }
 import ./rules/rounds { Round }
 import ./rules/vector { Vector }
-import ./steps { figures, open_plan, set_dials }
+import ./steps { figures, open_plan, open_round, set_dials, settings_of }
 
 with test_tabs
 
@@ -66,9 +66,9 @@ test "in each round, the label is at the blue path's end just when that's in the
 
   tab = open_tab("/")
   tab.resize(320, 700)
-  tab.click("Round {round.number()}")
+  open_round(tab, round.number())
   for (along, plan) in [first - 1, first, last, last + 1].filter_map(i => plans.get(i)) {
-    set_dials(tab, Dial.all.map(dial => plan.get(dial)))
+    set_dials(tab, settings_of(plan))
     expect tab.is_visible(label) == (along.abs() <= 90.0)
     if along.abs() > 90.0 { continue }
 

@@ -4,7 +4,7 @@ import random
 import test_tabs { BrowserTab, css, open_tab }
 import ./rules/progress { Progress }
 import ./rules/rounds { Round }
-import ./steps { figures }
+import ./steps { figures, open_round }
 
 with test_tabs
 
@@ -15,11 +15,11 @@ data Award { is_assisted: Bool, percent: Int }
 Award is Ordered
 
 data Model {
-  round: Int = 0,
-  marks: List<Bool> = [false, false],
+  round: Int = 1,
+  marks: Map<Int, Bool> = Map.of_pairs([(1, false), (2, false)]),
   undone_marks: List<Bool> = [],
   earlier_marks: List<Bool> = [],
-  awards: List<List<Award>> = [[], []],
+  awards: Map<Int, List<Award>> = Map.of_pairs([(1, []), (2, [])]),
 }
 
 fn Model.change(edit self, is_assisted: Bool) {
@@ -69,7 +69,7 @@ fn take_step(tab: BrowserTab, edit model: Model, step: Step) {
       tab.click("Throw speed up")
       if figures(tab) != settings { model.change(mark) }
     }
-    :solve => if model.round == 0 {
+    :solve => if model.round == 1 {
       set_dial(tab, edit model, "Exit time", "-20")
     } else {
       set_dial(tab, edit model, "Throw angle", "33")
@@ -90,8 +90,8 @@ fn take_step(tab: BrowserTab, edit model: Model, step: Step) {
       if mark or figures(tab) != settings { model.change(false) }
     }
     :switch => {
-      model.open(1 - model.round)
-      tab.click(css("[role=tab]:nth-of-type({model.round + 1})"))
+      model.open(3 - model.round)
+      open_round(tab, model.round)
     }
     :reload => {
       tab.reload()
@@ -110,11 +110,11 @@ fn play(steps: [Step]) {
     expect tab.is_disabled("Redo") == model.undone_marks.is_empty()
 
     saved = json.decode<Progress>(tab.stored(:local, "progress") else panic("nothing was saved"))
-    for i, round in Round.all[..2] {
-      expect saved.draft(round).is_assisted == model.marks[i]
+    for round in Round.all[..2] {
+      expect saved.draft(round).is_assisted == model.marks[round.number()]
       kept = saved.postmark(round)
       expect kept.map(it => Award { is_assisted: it.attempt.is_assisted, percent: it.percent })
-        == model.awards[i].min()
+        == model.awards[round.number()].min()
     }
   }
 }

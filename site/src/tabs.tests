@@ -36,10 +36,13 @@ test "a tab keeps its open plan when what's saved is cleared, spoiled or has no 
 type Step = faster | much_faster | undo | switch
 
 // What one tab has open, and the throw speeds that its Undo would bring back.
-data Seat { round: Int = 0, earlier_speeds: List<Int> = [] }
+data Seat { round: Int = 1, earlier_speeds: List<Int> = [] }
 
 // A round has one throw speed, whichever tab it's seen in.
-data Model { speeds: List<Int> = [404, 330], seats: List<Seat> = [Seat {}, Seat {}] }
+data Model {
+  speeds: Map<Int, Int> = Map.of_pairs([(1, 404), (2, 330)]),
+  seats: List<Seat> = [Seat {}, Seat {}],
+}
 
 fn Model.set_speed(edit self, seat: Int, speed: Int) {
   round = @seats[seat].round
@@ -66,8 +69,8 @@ fn take_step(tab: BrowserTab, edit model: Model, seat: Int, step: Step) {
       if model.seats[seat].earlier_speeds.pop() is some(earlier) { model.set_speed(seat, earlier) }
     }
     :switch => {
-      open_round(tab, 1 - round)
-      model.seats[seat] = Seat { round: 1 - round }
+      open_round(tab, 3 - round)
+      model.seats[seat] = Seat { round: 3 - round }
     }
   }
 }
@@ -92,7 +95,7 @@ test "a postmark that couldn't be saved is saved once there's room, though anoth
   first.set_storage_full(true)
   mail_with_exit_at(first, -28)
   first.set_storage_full(false)
-  second.click("Round 3")
+  open_round(second, 3)
   first.click("Next round")
   first.reload()
   expect first.is_visible("Postmarks 1/7")
@@ -104,7 +107,7 @@ test "whichever saves fail, all that two tabs made is kept once each has saved a
   var rng = random.new(each(1..=4))
   tabs = [open_tab("/"), open_tab("/")]
   tabs[0].type("Exit time", "-28")
-  open_round(tabs[1], 1)
+  open_round(tabs[1], 2)
   tabs[1].type("Throw angle", "33")
   tabs[1].type("Throw speed", "184")
 
@@ -124,7 +127,7 @@ test "whichever saves fail, all that two tabs made is kept once each has saved a
 
   // They swap rounds, which is a save that changes no plan.
   for tab in tabs { tab.set_storage_full(false) }
-  for i, tab in tabs { open_round(tab, 1 - i) }
+  for i, tab in tabs { open_round(tab, [2, 1][i]) }
   for i, tab in tabs {
     expect not tab.has_text(css("body"), "couldn't be saved")
     expect tab.value("Exit speed") == "{exit_speeds[1 - i]}"
@@ -133,7 +136,7 @@ test "whichever saves fail, all that two tabs made is kept once each has saved a
   for tab in tabs { tab.close() }
   next_visit = open_tab("/")
   expect next_visit.is_visible("Postmarks {is_postmarked.count(it => it)}/7")
-  for round, speed in exit_speeds {
+  for (round, speed) in [(1, exit_speeds[0]), (2, exit_speeds[1])] {
     open_round(next_visit, round)
     expect next_visit.value("Exit speed") == "{speed}"
   }

@@ -1,7 +1,7 @@
 // Rule 1 is about the tolerance that's displayed, so these try each round's gauges at their edges.
-import test_tabs { BrowserTab, css, open_tab }
-import ./rules/plan { Dial, Plan }
-import ./views/units
+import test_tabs { BrowserTab, css }
+import ./rules/plan { Plan }
+import ./steps { open_plan, settings_of }
 
 with test_tabs
 
@@ -47,13 +47,6 @@ table edge_plans(round: RoundNumber, gauge: Gauge) -> (Plan, Plan) {
   7 | :velocity => (Plan(282, 454, 28, 36, 117, 386), Plan(312, 429, 58, -3, 136, 396))
 }
 
-fn open_plan(round: RoundNumber, plan: Plan) -> BrowserTab {
-  tab = open_tab("/")
-  tab.click("Round {round}")
-  for dial in Dial.all { tab.type(units.dial_name(dial), "{plan.get(dial)}") }
-  tab
-}
-
 fn gap_and_allowance(tab: BrowserTab, gauge: Gauge) -> List<Text> {
   tab.texts(css(".{gauge.name} .gap, .{gauge.name} .allowed"))
 }
@@ -62,7 +55,7 @@ test "a gap that shows as just what's allowed earns a postmark" {
   set_time_limit(2m)
   (round, gauge) = (each(1..=7), each(Gauge.all))
   (allowed, _) = limits(round, gauge)
-  tab = open_plan(round, edge_plans(round, gauge).0)
+  tab = open_plan(round, settings_of(edge_plans(round, gauge).0))
   expect gap_and_allowance(tab, gauge) == ["{allowed} off", "{allowed} allowed"]
   expect tab.count(css(".within")) == 3
   expect tab.texts(css(".summary, .mismatch")) == ["Entry and exit agree. Mail it!", "100%"]
@@ -77,7 +70,7 @@ test "a gap that shows as one unit more is a paradox" {
   set_time_limit(2m)
   (round, gauge) = (each(1..=7), each(Gauge.all))
   (allowed, too_much) = limits(round, gauge)
-  tab = open_plan(round, edge_plans(round, gauge).1)
+  tab = open_plan(round, settings_of(edge_plans(round, gauge).1))
   expect gap_and_allowance(tab, gauge) == ["{too_much} off", "{allowed} allowed"]
   expect tab.count(css(".within")) == 2 and tab.count(css(".within.{gauge.name}")) == 0
   expect tab.texts(css(".summary")) == ["It goes in, but comes out differently."]

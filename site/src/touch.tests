@@ -1,7 +1,7 @@
 // A finger on a phone, which may be setting a dial or only scrolling.
 import test_tabs { BrowserTab, css, open_blank_tab, wait }
 import ./rules/plan { Dial }
-import ./steps { loops, read_dials, set_dials }
+import ./steps { figures, loop_for, read_dials, set_dials }
 
 with test_tabs
 
@@ -38,7 +38,7 @@ fn slide(tab: BrowserTab, from: (F64, F64), right: F64, down: F64) {
 test "a swipe up from each slider scrolls the page and leaves the plan, and a tap sets the dial" {
   set_time_limit(2m)
   tab = open_phone()
-  set_dials(tab, loops[0])
+  set_dials(tab, loop_for(1))
   tab.reload()
   for dial in Dial.all {
     from = touch(tab, slider(dial), 0.75)
@@ -46,7 +46,7 @@ test "a swipe up from each slider scrolls the page and leaves the plan, and a ta
     slide(tab, from, 0.0, -120.0)
     tab.finger_up()
     expect tab.bounding_box(page).y < top - 50.0
-    expect read_dials(tab) == loops[0] and tab.texts(css(".mismatch")) == ["6%"]
+    expect read_dials(tab) == loop_for(1) and tab.texts(css(".mismatch")) == ["6%"]
     expect tab.is_disabled("Undo")
   }
 
@@ -79,7 +79,7 @@ test "a touch that scrolls changes nothing, whichever control it starts on and h
   (rest, right, down) = each((0ms, -40.0, 90.0), (600ms, 25.0, -120.0))
 
   tab = open_busy_phone()
-  before = (read_dials(tab), steps.figures(tab), tab.texts(css(".offer")))
+  before = (read_dials(tab), figures(tab), tab.texts(css(".offer")))
   saved = tab.stored(:local, "progress")
   from = touch(tab, css(control), 0.75)
   top = tab.bounding_box(page).y
@@ -87,7 +87,7 @@ test "a touch that scrolls changes nothing, whichever control it starts on and h
   slide(tab, from, right, down)
   tab.finger_up()
   expect (tab.bounding_box(page).y - top) / down > 0.4
-  expect (read_dials(tab), steps.figures(tab), tab.texts(css(".offer"))) == before
+  expect (read_dials(tab), figures(tab), tab.texts(css(".offer"))) == before
   expect tab.stored(:local, "progress") == saved and tab.is_visible("Skip")
 
   tab.click("Redo")

@@ -1,5 +1,5 @@
 import test_tabs { css, open_tab, role, wait }
-import ./steps { enter, figures }
+import ./steps { enter, figures, open_round, visit_round }
 
 with test_tabs
 
@@ -72,9 +72,9 @@ test "a typed setting withdraws an offer and calls back a parcel, and is the pla
 test "a setting that's left for another round goes to its own" {
   tab = open_tab("/")
   tab.type(field, "1")
-  tab.click("Round 2")
+  open_round(tab, 2)
   expect tab.value(field) == "0.27 s"
-  tab.click("Round 1")
+  open_round(tab, 1)
   expect tab.value(field) == "1.00 s"
 }
 
@@ -99,8 +99,7 @@ test "text that's half typed isn't taken when a postmark arrives" {
 }
 
 test "the player's own figures aren't rounded as the clerk's are" {
-  tab = open_tab("/")
-  tab.click("Round 5")
+  tab = visit_round(5)
   enter(tab, "Throw angle", "25.7")
   enter(tab, "Exit angle", "22.3")
   typed: List<Text> = ["25.7°", "220 cm/s", "0.94 s", "−49 cm", "22.3°", "400 cm/s"]
