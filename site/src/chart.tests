@@ -1,5 +1,5 @@
 import test_tabs { BrowserTab, css, open_tab }
-import ./steps { open_round, visit_round }
+import ./steps { open_round, stage, visit_round }
 
 with test_tabs
 
@@ -70,7 +70,7 @@ test "the chart can be put away, which gives the floor its room back" {
   tab.click("Fine")
   tab.click("Put the chart away")
   expect tab.count(css(".cells")) == 0 and tab.is_focused("Chart")
-  expect tab.bounding_box(css(".stage")).width == 816.0
+  expect tab.bounding_box(stage).width == 816.0
   tab.click("Chart")
   expect tab.attribute("Fine", "aria-pressed") == some("true")
 }

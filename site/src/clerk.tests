@@ -1,11 +1,9 @@
 import test_tabs { css, open_tab }
 import ./rules/plan { Dial }
-import ./steps { figures, open_plan, plan_square_hit, visit_round }
+import ./steps { figures, mail, mismatch_percent, note, open_plan, plan_square_hit, visit_round }
 import ./views/units { dial_name }
 
 with test_tabs
-
-const note = css(".note")
 
 test "an offer changes nothing until it's applied, and then does just what it said" {
   tab = open_tab("/")
@@ -48,7 +46,7 @@ test "each offer lowers the mismatch that shows, until the clerk says that it ca
     tab.click("Assist")
     if not tab.is_visible("Apply") { break }
     tab.click("Apply")
-    shown = tab.texts(css(".mismatch"))[0].replace("%", "").to_int() else panic("it now misses")
+    shown = mismatch_percent(tab) else panic("it now misses")
     expect shown < percent
     percent = shown
   }
@@ -93,7 +91,7 @@ test "advice comes in round figures, and the other dials keep their settings" {
   expect tab.texts(css(".promise strong")) == ["38%", "10%"]
   tab.click("Apply")
   expect figures(tab) == ["12.0°", "404 cm/s", "−0.30 s", "21 cm", "1.1°", "382 cm/s"]
-  for button in ["Mail it", "Skip"] { tab.click(button) }
+  mail(tab)
   expect tab.texts(css(".sorter")) == ["Clerk assisted"] and tab.is_visible("★ First class ★")
 }
 

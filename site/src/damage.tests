@@ -5,11 +5,13 @@ import test_tabs { BrowserTab, css, open_blank_tab, open_tab, wait }
 import ./rules/plan { Dial }
 import ./rules/progress { Progress }
 import ./rules/rounds { Round }
-import ./steps { figures, loop_for, open_round, open_saved, saved_attempt, saved_text, settings_of }
+import ./steps {
+  figures, loop_for, open_round, open_saved, saved_attempt, saved_text, settings_of, stored_text,
+  warns_of_damage, warns_of_failed_save,
+}
 
 with test_tabs
 
-const warning = "Some of your saved progress couldn't be read."
 const title = css(".room h2")
 
 const red = saved_attempt("front_counter", loop_for(1))
@@ -34,53 +36,53 @@ fn inks(tab: BrowserTab) -> List<Text> {
 test "a plan that's out of range is dropped, and all else is kept" {
   tab = open_saved(one_bad_plan)
   expect tab.texts(title) == ["Forwarding"] and inks(tab) == ["red", "blue"]
-  expect tab.is_visible(warning)
+  expect warns_of_damage(tab)
   open_round(tab, 3)
   expect figures(tab) == ["7.6°", "158 cm/s", "1.52 s", "44 cm", "10.0°", "300 cm/s"]
 
   tab.type("Exit time", "34")
   tab.reload()
   expect tab.value("Exit time") == "34" and inks(tab) == ["red", "blue"]
-  expect not tab.is_visible(warning)
+  expect not warns_of_damage(tab)
   expect tab.stored(:local, "progress.unread") == some(one_bad_plan)
 }
 
 test "a round that doesn't exist is dropped, both as a postmark and as the open round" {
   tab = open_saved(saved_text("attic", [], [red, red.replace("front_counter", "attic"), blue]))
   expect tab.texts(title) == ["Front Counter"] and inks(tab) == ["red", "blue"]
-  expect tab.is_visible(warning)
+  expect warns_of_damage(tab)
 }
 
 test "a postmark whose mark of assistance is damaged is dropped, and doesn't turn red" {
   mark = each(`"is_assisted":"maybe"`, `"is_assisted":maybe`, `"is_assisted":null`, `"is_ass":true`)
   tab = open_saved(saved_text("forwarding", [], [red, blue.replace(`"is_assisted":true`, mark)]))
   expect tab.is_visible("Round 1 (postmarked)") and inks(tab) == ["red"]
-  expect tab.texts(title) == ["Forwarding"] and tab.is_visible(warning)
+  expect tab.texts(title) == ["Forwarding"] and warns_of_damage(tab)
 }
 
 test "if none of it can be read, the page starts afresh and says so" {
   text = each(`{{{`, "", "null")
   tab = open_saved(text)
   expect tab.value("Exit time") == "50" and tab.is_visible("Postmarks 0/7")
-  expect tab.is_visible(warning) and tab.stored(:local, "progress.unread") == some(text)
+  expect warns_of_damage(tab) and tab.stored(:local, "progress.unread") == some(text)
 }
 
 test "there's no warning if nothing is saved, or if all of it can be read" {
-  expect not open_tab("/").is_visible(warning)
+  expect not warns_of_damage(open_tab("/"))
   tab = open_saved(saved_text("forwarding", [], [red, blue]))
   expect tab.texts(title) == ["Forwarding"] and inks(tab) == ["red", "blue"]
-  expect not tab.is_visible(warning) and tab.stored(:local, "progress.unread") is none
+  expect not warns_of_damage(tab) and tab.stored(:local, "progress.unread") is none
 }
 
 test "the warning stays until it's dismissed, and doesn't come back" {
   tab = open_saved(one_bad_plan)
   tab.type("Exit time", "12")
   wait(10m)
-  expect tab.is_visible(warning)
+  expect warns_of_damage(tab)
   tab.click("Dismiss")
   tab.type("Exit time", "34")
   wait(1s)
-  expect not tab.is_visible(warning)
+  expect not warns_of_damage(tab)
 }
 
 test "damaged text isn't saved over while there's no room to keep a copy of it" {
@@ -92,7 +94,7 @@ test "damaged text isn't saved over while there's no room to keep a copy of it" 
   tab.visit("/")
   tab.type("Exit time", "12")
   expect tab.stored(:local, "progress") == some(damaged)
-  expect tab.has_text(css("body"), "couldn't be saved")
+  expect warns_of_failed_save(tab)
 }
 
 test "damage that's done while the page is open costs no other piece, and gets one warning" {
@@ -105,7 +107,7 @@ test "damage that's done while the page is open costs no other piece, and gets o
   tab.click("Dismiss")
   tab.type("Exit time", "34")
   wait(1s)
-  expect not tab.is_visible(warning)
+  expect not warns_of_damage(tab)
   tab.reload()
   expect tab.value("Exit time") == "34" and inks(tab) == ["red", "blue"]
   expect tab.stored(:local, "progress.unread") == some(one_bad_plan)
@@ -136,7 +138,7 @@ test "what could be read is saved once there's room, whether it was damaged befo
   tab.set_storage_full(false)
   if not is_damaged_first { tab.store(:local, "progress", one_bad_plan) }
   tab.type("Exit time", "34")
-  expect tab.is_visible(warning) and not tab.has_text(css("body"), "couldn't be saved")
+  expect warns_of_damage(tab) and not warns_of_failed_save(tab)
 
   tab.reload()
   expect tab.value("Exit time") == "34" and inks(tab) == ["red", "blue"]
@@ -218,14 +220,14 @@ test "whichever pieces are damaged, the page goes on as if just those had never 
   damaged = saved_text(open, drafts, best)
 
   tab = open_saved(damaged)
-  kept = json.decode<Progress>(tab.stored(:local, "progress") else panic("nothing was saved"))
+  kept = json.decode<Progress>(stored_text(tab))
   expect kept.round == expected.round
   for round in Round.all {
     expect kept.draft(round) == expected.draft(round)
     expect kept.postmark(round) == expected.postmark(round)
   }
 
-  expect tab.is_visible(warning) == (damaged != whole)
+  expect warns_of_damage(tab) == (damaged != whole)
   expect tab.stored(:local, "progress.unread")
     == if damaged == whole { none } else { some(damaged) }
 }

@@ -1,9 +1,7 @@
-import test_tabs { BrowserTab, css }
-import ./steps { figures, visit_round }
+import test_tabs { BrowserTab }
+import ./steps { figures, stage, visit_round }
 
 with test_tabs
-
-const stage = css(".stage")
 
 // The throw's arrow then goes straight up from (470, 470), and ends at (470, 340).
 fn open_express_lane() -> BrowserTab {

@@ -1,26 +1,22 @@
 // What the page does when its saves fail, and once there's room again.
 import json
 import random
-import test_tabs { BrowserTab, css, open_tab, wait }
+import test_tabs { BrowserTab, open_tab, wait }
 import ./rules/progress { Progress }
 import ./rules/rounds { Round }
 import ./steps {
-  clear_site_data, loop_for, mail, open_round, open_saved, read_dials, saved_attempt, saved_text,
-  set_dials, win_round,
+  clear_site_data, earn_postmark, loop_for, open_round, open_saved, read_dials, saved_attempt,
+  saved_text, set_dials, warns_of_failed_save, win_round,
 }
 
 with test_tabs
-
-fn is_warning(tab: BrowserTab) -> Bool {
-  tab.has_text(css("body"), "Your changes couldn't be saved on this device.")
-}
 
 fn win_and_run_out_of_room() -> BrowserTab {
   tab = open_tab("/")
   win_round(tab, 1)
   tab.set_storage_full(true)
   open_round(tab, 2)
-  expect is_warning(tab)
+  expect warns_of_failed_save(tab)
   tab
 }
 
@@ -31,7 +27,7 @@ test "once full storage has been cleared, the tab saves all its postmarks and pl
   tab.set_storage_full(false)
   clear_site_data(tab)
   for round in 2..=3 { win_round(tab, round) }
-  expect not is_warning(tab)
+  expect not warns_of_failed_save(tab)
 
   tab.reload()
   expect tab.is_visible("Postmarks 3/7")
@@ -45,19 +41,19 @@ test "a postmark that can't be saved comes with a warning, though an earlier one
   tab = win_and_run_out_of_room()
   set_dials(tab, loop_for(2))
   tab.click("Dismiss")
-  expect not is_warning(tab)
-  mail(tab)
-  expect tab.is_visible("Postmarks 2/7") and is_warning(tab)
+  expect not warns_of_failed_save(tab)
+  earn_postmark(tab)
+  expect tab.is_visible("Postmarks 2/7") and warns_of_failed_save(tab)
 }
 
 test "warnings don't pile up, however many postmarks can't be saved" {
   tab = win_and_run_out_of_room()
   set_dials(tab, loop_for(2))
   for _ in 0..2 {
-    for _ in 0..2 { mail(tab) }
+    for _ in 0..2 { earn_postmark(tab) }
     tab.click("Dismiss")
     wait(1s)
-    expect not is_warning(tab)
+    expect not warns_of_failed_save(tab)
   }
 }
 
@@ -87,7 +83,7 @@ fn make_change(tab: BrowserTab, edit model: Model, change: Change) {
       open_round(tab, model.round)
     }
     :earn => {
-      mail(tab)
+      earn_postmark(tab)
       model.postmarked.add(model.round)
     }
   }
@@ -137,7 +133,7 @@ test "however room is made, the tab's next change saves all that it has" {
   }
 
   make_change(tab, edit model, next)
-  expect is_saved(tab, model) and not is_warning(tab)
+  expect is_saved(tab, model) and not warns_of_failed_save(tab)
 }
 
 test "a change is saved whenever there's room, and a postmark is saved or warned of" {
@@ -150,12 +146,15 @@ test "a change is saved whenever there's room, and a postmark is saved or warned
     tab.set_storage_full(false)
     if rng.below(3) == 0 { clear_site_data(tab, is_heard: rng.below(2) == 0) }
     tab.set_storage_full(is_full)
-    if is_warning(tab) and rng.below(2) == 0 { tab.click("Dismiss") }
+    if warns_of_failed_save(tab) and rng.below(2) == 0 { tab.click("Dismiss") }
 
     change = Change.all[rng.below(Change.all.size)]
     make_change(tab, edit model, change)
-    if not is_full { expect is_saved(tab, model) and not is_warning(tab) }
-    if change == :earn { expect is_saved(tab, model) or is_warning(tab) }
+    if not is_full {
+      expect is_saved(tab, model) and not warns_of_failed_save(tab)
+    }
+
+    if change == :earn { expect is_saved(tab, model) or warns_of_failed_save(tab) }
     expect tab.is_visible("Postmarks {model.postmarked.size}/7")
   }
 }

@@ -3,7 +3,8 @@ import json
 import random
 import test_tabs { BrowserTab, TabStorageArea, css, open_blank_tab, open_tab, wait }
 import ./steps {
-  loop_for, mail, open_round, open_saved, read_dials, saved_attempt, saved_text, win_round,
+  earn_postmark, loop_for, open_round, open_saved, pinned, read_dials, saved_attempt, saved_text,
+  warns_of_damage, warns_of_failed_save, win_round,
 }
 
 with test_tabs
@@ -39,12 +40,12 @@ fn kill_and_reopen(tab: BrowserTab, on_disk: [Stored]) -> BrowserTab {
 }
 
 // The open round, the album, and the first three rounds' settings and pins.
-fn all_shown(tab: BrowserTab) -> (List<Text>, List<Text>, List<(List<Int>, Int)>) {
+fn all_shown(tab: BrowserTab) -> (List<Text>, List<Text>, List<(List<Int>, List<Text>)>) {
   (title, album) = (tab.texts(css(".room h2")), tab.texts(css("[role=tab]")))
-  var plans = List<(List<Int>, Int)>()
+  var plans = List<(List<Int>, List<Text>)>()
   for round in 1..=3 {
     open_round(tab, round)
-    plans.push((read_dials(tab), tab.count(css(".pin[aria-pressed=true]"))))
+    plans.push((read_dials(tab), pinned(tab)))
   }
 
   (title, album, plans)
@@ -91,7 +92,7 @@ test "a save that has no spare opens whole, and outlasts a change and a reload o
   first = open_saved(saved_text("return_to_sender", [plan], [red, blue]))
   on_disk = all_stored(first)
   expect first.is_visible("Postmarks 2/7") and first.is_disabled("Exit speed")
-  expect not first.has_text(css("body"), "couldn't be")
+  expect not warns_of_damage(first) and not warns_of_failed_save(first)
 
   first.click("Throw speed up")
   is_killed = each(false, true)
@@ -126,8 +127,8 @@ test "a postmark that's saved with no room for its spare comes with a warning" {
   tab.store(:unsent, "spare", none)
   tab.set_storage_full(true)
   for _ in 0..2 {
-    mail(tab)
-    expect tab.has_text(css("body"), "couldn't be saved")
+    earn_postmark(tab)
+    expect warns_of_failed_save(tab)
     tab.click("Dismiss")
   }
 }

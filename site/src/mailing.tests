@@ -1,5 +1,5 @@
 import test_tabs { becomes_true, css, open_tab, wait }
-import ./steps { mail_with_exit_at, open_plan, plan_square_hit, visit_round }
+import ./steps { mail, mail_with_exit_at, open_plan, plan_square_hit, visit_round }
 
 with test_tabs
 
@@ -80,8 +80,7 @@ test "a parcel that's heading into the mouth at closing time is short, and too l
   tab = open_plan(2, [80, 120, 60, 10, -270, 300])
   expect tab.texts(css(".summary")) == ["It's still sliding at closing time."]
   expect tab.texts(css(".mismatch")) == ["5 cm short"]
-  tab.click("Mail it")
-  tab.click("Skip")
+  mail(tab)
   expect tab.texts(css(".rubber-stamp *")) == ["Too late", "The office closed before it got there."]
   expect tab.is_visible("Postmarks 0/7")
 }

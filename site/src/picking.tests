@@ -2,7 +2,7 @@
 import random
 import test_tabs { BrowserTab, css, open_tab }
 import ./rules/plan { Dial }
-import ./steps { figures, open_round, visit_round }
+import ./steps { figures, mail, note, open_round, visit_round }
 import ./views/units { dial_name }
 
 with test_tabs
@@ -52,7 +52,7 @@ test "two picks close round 5, and mailing it earns a red postmark" {
   click(tab, -3, 3)
   expect figures(tab) == ["25.7°", "220 cm/s", "0.94 s", "−49 cm", "22.3°", "400 cm/s"]
   expect tab.texts(mismatch) == ["62%"] and tab.is_visible("Postmarks 0/7")
-  for button in ["Mail it", "Skip"] { tab.click(button) }
+  mail(tab)
   expect tab.texts(css(".sorter")) == ["Sorted by hand"]
   for button in ["Keep tuning", "Undo", "Undo"] { tab.click(button) }
   expect figures(tab) == first and tab.is_disabled("Undo")
@@ -93,8 +93,8 @@ test "a pick withdraws an offer and calls back a parcel, but doesn't clear the m
   walk(tab, 0, 1)
   expect tab.is_visible("Skip") and tab.is_visible("Apply")
   for _ in 0..2 { tab.press("enter") }
-  expect tab.value("Throw speed") == "405" and tab.count(css(".note")) == 0
-  for button in ["Mail it", "Skip"] { tab.click(button) }
+  expect tab.value("Throw speed") == "405" and tab.count(note) == 0
+  mail(tab)
   expect tab.texts(css(".sorter")) == ["Clerk assisted"]
 }
 

@@ -1,16 +1,15 @@
 import random
 import test_tabs { BrowserTab, css, open_tab, wait }
 import ./rules/plan { Dial }
-import ./steps { enter, loop_for, open_plan, open_round, open_saved, saved_attempt, saved_text }
+import ./steps {
+  enter, loop_for, mail, mismatch_percent, note, open_plan, open_round, open_saved, pinned,
+  saved_attempt, saved_text, stored_text, warns_of_damage,
+}
 import ./views/units { dial_name }
 
 with test_tabs
 
-const note = css(".note")
 const nothing_better = "The clerk found nothing better with those dials pinned."
-const warning = "Some of your saved progress couldn't be read."
-
-fn pinned(tab: BrowserTab) -> List<Text> { tab.texts(css(".pin[aria-pressed=true] + label")) }
 
 fn pin_all_but(tab: BrowserTab, unpinned: Dial) {
   for dial in Dial.all.filter(dial => dial != unpinned) { tab.click("Pin {dial_name(dial)}") }
@@ -45,7 +44,7 @@ test "a pin withdraws the offer, and the clerk then leaves that dial alone" {
   tab.click("Assist")
   expect not tab.has_text(note, "Exit time")
   tab.click("Apply")
-  percent = tab.texts(css(".mismatch"))[0].replace("%", "").to_int() else panic("it now misses")
+  percent = mismatch_percent(tab) else panic("it now misses")
   expect percent < 225 and tab.value("Exit time") == "50" and pinned(tab) == ["Exit time"]
 
   tab.click("Undo")
@@ -82,7 +81,7 @@ test "with one dial unpinned, the clerk finds a gain of a single step" {
 
   // Typing the old setting back doesn't clear the mark.
   enter(tab, "Throw angle", "26")
-  for button in ["Mail it", "Skip"] { tab.click(button) }
+  mail(tab)
   expect tab.has_text(css(".receipt"), "79%") and tab.texts(css(".sorter")) == ["Clerk assisted"]
 }
 
@@ -108,7 +107,7 @@ test "a pin doesn't call back a parcel, and isn't saved with its postmark" {
   tab.type("Exit time", "-28")
   for button in ["Mail it", "Pin Exit time", "Skip"] { tab.click(button) }
   expect tab.texts(css(".sorter")) == ["Sorted by hand"]
-  text = tab.stored(:local, "progress") else panic("nothing was saved")
+  text = stored_text(tab)
   expect text.contains("\"best\":[{saved_attempt("front_counter", loop_for(1))}]")
 }
 
@@ -120,14 +119,14 @@ test "an album from before pins opens as it was, and damaged pins cost only thei
 
   tab = open_saved(saved_text("return_to_sender", attempts, attempts))
   expect tab.value("Exit angle") == "-166" and tab.is_visible("Postmarks 2/7")
-  expect pinned(tab).is_empty() and not tab.is_visible(warning)
+  expect pinned(tab).is_empty() and not warns_of_damage(tab)
   expect tab.stored(:local, "progress") == some(saved_text("return_to_sender", attempts, attempts))
 
   for button in ["Pin Exit angle", "Round 1 (postmarked)", "Pin Exit time"] { tab.click(button) }
-  text = tab.stored(:local, "progress") else panic("nothing was saved")
+  text = stored_text(tab)
   tab.close()
   newer = open_saved(text.replace(`"exit_angle":true`, each(`"exit_angle":7`, `"exit_angle":t`)))
-  expect newer.is_visible(warning) and newer.is_visible("Postmarks 2/7")
+  expect warns_of_damage(newer) and newer.is_visible("Postmarks 2/7")
   expect newer.value("Exit time") == "-28" and pinned(newer) == ["Exit time"]
   newer.click("Round 3 (postmarked)")
   expect newer.value("Exit angle") == "100" and pinned(newer).is_empty()

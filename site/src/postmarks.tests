@@ -1,5 +1,5 @@
 import test_tabs { css, open_tab, role, wait }
-import ./steps { mail_with_exit_at }
+import ./steps { mail, mail_with_exit_at }
 
 with test_tabs
 
@@ -74,8 +74,7 @@ test "the whole game can be played to a full album" {
       tab.click("Apply")
     }
 
-    tab.click("Mail it")
-    tab.click("Skip")
+    mail(tab)
     tab.click(if round < 7 { "Next round" } else { "See your postmarks" })
   }
 

@@ -1,9 +1,8 @@
 // Whether a player who has no mouse can get to everything.
 import test_tabs { css, open_tab, role, wait }
+import ./steps { stage }
 
 with test_tabs
-
-const stage = css(".stage")
 
 test "a phone on its side can be scrolled past the floor" {
   tab = open_tab("/")

@@ -1,5 +1,8 @@
 import test_tabs { BrowserTab, css, open_blank_tab, open_tab, role }
-import ./steps { loop_for, mail_with_exit_at, open_round, open_saved, saved_attempt, saved_text }
+import ./steps {
+  failed_save_warning, loop_for, mail_with_exit_at, open_round, open_saved, saved_attempt,
+  saved_text, stored_text,
+}
 
 with test_tabs
 
@@ -43,7 +46,7 @@ test "a postmark outlasts a save from a tab that hadn't heard of it yet" {
   // The other tab knows of no postmark, or of a worse one.
   mail_with_exit_at(tab, each(40, -8))
   tab.press("escape")
-  stale = tab.stored(:local, "progress") else panic("nothing was saved")
+  stale = stored_text(tab)
   mail_with_exit_at(tab, -28)
   tab.store(:local, "progress", stale)
   tab.reload()
@@ -58,7 +61,7 @@ test "a postmark that couldn't be saved outlasts another tab's save, and the pla
   first.set_storage_full(false)
   second.type("Exit time", "34")
   expect first.count(done) == 1
-  expect first.has_text(role(:alert), "couldn't be saved")
+  expect first.has_text(role(:alert), failed_save_warning)
 }
 
 test "the page starts afresh if what's saved can't be read" {

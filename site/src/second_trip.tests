@@ -5,7 +5,7 @@ import ./rules/plan { Dial, Plan }
 import ./rules/room { Room }
 import ./rules/rounds { Round }
 import ./rules/vector { Vector }
-import ./steps { figures, open_plan, open_round, set_dials, settings_of }
+import ./steps { figures, open_plan, open_round, set_dials, settings_of, stage }
 
 with test_tabs
 
@@ -88,9 +88,9 @@ test "the label doesn't get in the way of dragging" {
   tab = open_plan(6, [-400, 600, 300, 44, -58, 400])
   expect tab.attribute(css(".already-mailed"), "transform") == some("translate(0 325)")
   expect tab.attribute(label, "transform") == some("translate(20 -55)")
-  tab.point_at(css(".stage"), 176.2, 272.9)
+  tab.point_at(stage, 176.2, 272.9)
   tab.pointer_down()
-  tab.point_at(css(".stage"), 380.0, 320.0)
+  tab.point_at(stage, 380.0, 320.0)
   tab.pointer_up()
   expect figures(tab)[..2] == ["9.0°", "250 cm/s"]
 }

@@ -4,7 +4,7 @@ import random
 import test_tabs { BrowserTab, css, open_tab }
 import ./rules/progress { Progress }
 import ./rules/rounds { Round }
-import ./steps { figures, open_round }
+import ./steps { figures, mail, mismatch_percent, open_round, stored_text }
 
 with test_tabs
 
@@ -40,10 +40,9 @@ fn set_dial(tab: BrowserTab, edit model: Model, name: Str, setting: Str) {
   model.change(model.marks[model.round])
 }
 
-fn mail(tab: BrowserTab, edit model: Model) {
-  shown = tab.texts(css(".mismatch"))[0].replace("%", "").to_int()
-  tab.click("Mail it")
-  tab.click("Skip")
+fn mail_and_check(tab: BrowserTab, edit model: Model) {
+  shown = mismatch_percent(tab)
+  mail(tab)
   if shown is some(percent) and percent <= 100 {
     is_assisted = model.marks[model.round]
     expect tab.texts(css(".sorter"))
@@ -97,7 +96,7 @@ fn take_step(tab: BrowserTab, edit model: Model, step: Step) {
       tab.reload()
       model.open(model.round)
     }
-    :mail => mail(tab, edit model)
+    :mail => mail_and_check(tab, edit model)
   }
 }
 
@@ -109,7 +108,7 @@ fn play(steps: [Step]) {
     expect tab.is_disabled("Undo") == model.earlier_marks.is_empty()
     expect tab.is_disabled("Redo") == model.undone_marks.is_empty()
 
-    saved = json.decode<Progress>(tab.stored(:local, "progress") else panic("nothing was saved"))
+    saved = json.decode<Progress>(stored_text(tab))
     for round in Round.all[..2] {
       expect saved.draft(round).is_assisted == model.marks[round.number()]
       kept = saved.postmark(round)

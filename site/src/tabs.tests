@@ -1,7 +1,9 @@
 // The page in two tabs at once.
 import random
-import test_tabs { BrowserTab, css, open_tab, role }
-import ./steps { mail_with_exit_at, open_round }
+import test_tabs { BrowserTab, open_tab, role }
+import ./steps {
+  earn_postmark, failed_save_warning, mail_with_exit_at, open_round, warns_of_failed_save,
+}
 
 with test_tabs
 
@@ -117,7 +119,7 @@ test "whichever saves fail, all that two tabs made is kept once each has saved a
     (acting, is_full) = (rng.below(2), rng.below(2) == 0)
     for tab in tabs { tab.set_storage_full(is_full) }
     if rng.below(3) == 0 {
-      for button in ["Mail it", "Skip", "Keep tuning"] { tabs[acting].click(button) }
+      earn_postmark(tabs[acting])
       is_postmarked[acting] = true
     } else {
       tabs[acting].click("Exit speed up")
@@ -129,7 +131,7 @@ test "whichever saves fail, all that two tabs made is kept once each has saved a
   for tab in tabs { tab.set_storage_full(false) }
   for i, tab in tabs { open_round(tab, [2, 1][i]) }
   for i, tab in tabs {
-    expect not tab.has_text(css("body"), "couldn't be saved")
+    expect not warns_of_failed_save(tab)
     expect tab.value("Exit speed") == "{exit_speeds[1 - i]}"
   }
 
@@ -151,5 +153,5 @@ test "a tab that's catching up doesn't erase what another version of the page sa
   tab.store(:local, "progress", newer)
   tab.type("Exit time", "2")
   expect tab.stored(:local, "progress") == some(newer)
-  expect tab.has_text(role(:alert), "couldn't be saved")
+  expect tab.has_text(role(:alert), failed_save_warning)
 }

@@ -1,7 +1,7 @@
 // Rule 1 is about the tolerance that's displayed, so these try each round's gauges at their edges.
 import test_tabs { BrowserTab, css }
 import ./rules/plan { Plan }
-import ./steps { open_plan, settings_of }
+import ./steps { mail, open_plan, settings_of }
 
 with test_tabs
 
@@ -60,8 +60,7 @@ test "a gap that shows as just what's allowed earns a postmark" {
   expect tab.count(css(".within")) == 3
   expect tab.texts(css(".summary, .mismatch")) == ["Entry and exit agree. Mail it!", "100%"]
 
-  tab.click("Mail it")
-  tab.click("Skip")
+  mail(tab)
   expect tab.has_text(css(".receipt"), "a mismatch of 100%")
   expect tab.is_visible("Round {round} (postmarked)") and tab.count(css(".rubber-stamp")) == 0
 }
@@ -75,7 +74,6 @@ test "a gap that shows as one unit more is a paradox" {
   expect tab.count(css(".within")) == 2 and tab.count(css(".within.{gauge.name}")) == 0
   expect tab.texts(css(".summary")) == ["It goes in, but comes out differently."]
 
-  tab.click("Mail it")
-  tab.click("Skip")
+  mail(tab)
   expect tab.texts(css(".rubber-stamp strong")) == ["Paradox"] and tab.is_visible("Postmarks 0/7")
 }

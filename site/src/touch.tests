@@ -1,7 +1,7 @@
 // A finger on a phone, which may be setting a dial or only scrolling.
 import test_tabs { BrowserTab, css, open_blank_tab, wait }
 import ./rules/plan { Dial }
-import ./steps { figures, loop_for, read_dials, set_dials }
+import ./steps { figures, loop_for, read_dials, set_dials, stage }
 
 with test_tabs
 
@@ -21,7 +21,7 @@ fn slider(dial: Dial) -> Text { css("#dial-{dial.name}") }
 // is first scrolled to where the page can still go either way.
 fn touch(tab: BrowserTab, target: Str, share: F64) -> (F64, F64) {
   unscrolled = tab.bounding_box(target)
-  tab.scroll_by(css(".stage"), 0.0, unscrolled.y + unscrolled.height / 2.0 - 600.0)
+  tab.scroll_by(stage, 0.0, unscrolled.y + unscrolled.height / 2.0 - 600.0)
   box = tab.bounding_box(target)
   tab.finger_down(target, box.width * share, box.height / 2.0)
   (box.x + box.width * share, box.y + box.height / 2.0)

@@ -1,5 +1,5 @@
 import test_tabs { css, open_tab, role, wait }
-import ./steps { enter, figures, open_round, visit_round }
+import ./steps { enter, figures, mail, note, open_round, visit_round }
 
 with test_tabs
 
@@ -48,7 +48,7 @@ test "typing sets off no shortcuts" {
   tab.press("ctrl+z")
   tab.type("Throw speed setting", "a?")
   expect tab.value("Throw speed") == "300" and tab.is_visible("Mail it")
-  expect tab.count(css(".note")) == 0 and tab.count(role(:dialog)) == 0
+  expect tab.count(note) == 0 and tab.count(role(:dialog)) == 0
 }
 
 test "a click selects the figure, so that typing replaces it" {
@@ -64,8 +64,8 @@ test "a typed setting withdraws an offer and calls back a parcel, and is the pla
   tab = open_tab("/")
   for button in ["Assist", "Mail it"] { tab.click(button) }
   enter(tab, "Exit time", "-0.28")
-  expect tab.count(css(".note")) == 0
-  for button in ["Mail it", "Skip"] { tab.click(button) }
+  expect tab.count(note) == 0
+  mail(tab)
   expect tab.texts(css(".sorter")) == ["Sorted by hand"]
 }
 
@@ -106,6 +106,6 @@ test "the player's own figures aren't rounded as the clerk's are" {
   expect figures(tab) == typed and tab.texts(css(".mismatch")) == ["62%"]
   tab.reload()
   expect figures(tab) == typed and tab.texts(css(".mismatch")) == ["62%"]
-  for button in ["Mail it", "Skip"] { tab.click(button) }
+  mail(tab)
   expect tab.texts(css(".sorter")) == ["Sorted by hand"]
 }
