@@ -2,8 +2,8 @@ import random
 import test_tabs { BrowserTab, css, open_tab, wait }
 import ./rules/plan { Dial }
 import ./steps {
-  enter, loop_for, mail, mismatch_percent, note, open_plan, open_round, open_saved, pinned,
-  saved_attempt, saved_text, stored_text, warns_of_damage,
+  enter, loop_for, mail, mismatch_percent, note, open_plan, open_round, pinned, saved_attempt,
+  stored_text,
 }
 import ./views/units { dial_name }
 
@@ -109,27 +109,6 @@ test "a pin doesn't call back a parcel, and isn't saved with its postmark" {
   expect tab.texts(css(".sorter")) == ["Sorted by hand"]
   text = stored_text(tab)
   expect text.contains("\"best\":[{saved_attempt("front_counter", loop_for(1))}]")
-}
-
-test "an album from before pins opens as it was, and damaged pins cost only their own plan" {
-  attempts = [
-    saved_attempt("front_counter", loop_for(1)),
-    saved_attempt("return_to_sender", loop_for(3)),
-  ]
-
-  tab = open_saved(saved_text("return_to_sender", attempts, attempts))
-  expect tab.value("Exit angle") == "-166" and tab.is_visible("Postmarks 2/7")
-  expect pinned(tab).is_empty() and not warns_of_damage(tab)
-  expect tab.stored(:local, "progress") == some(saved_text("return_to_sender", attempts, attempts))
-
-  for button in ["Pin Exit angle", "Round 1 (postmarked)", "Pin Exit time"] { tab.click(button) }
-  text = stored_text(tab)
-  tab.close()
-  newer = open_saved(text.replace(`"exit_angle":true`, each(`"exit_angle":7`, `"exit_angle":t`)))
-  expect warns_of_damage(newer) and newer.is_visible("Postmarks 2/7")
-  expect newer.value("Exit time") == "-28" and pinned(newer) == ["Exit time"]
-  newer.click("Round 3 (postmarked)")
-  expect newer.value("Exit angle") == "100" and pinned(newer).is_empty()
 }
 
 // Each dial's setting, and whether it's pinned.

@@ -1,8 +1,6 @@
-import test_tabs { BrowserTab, css, open_blank_tab, open_tab, role }
-import ./steps {
-  failed_save_warning, loop_for, mail_with_exit_at, open_round, open_saved, saved_attempt,
-  saved_text, stored_text,
-}
+// What's kept from one visit to the next when nothing goes wrong. The rest is tested in saving/.
+import test_tabs { BrowserTab, css, open_tab }
+import ./steps { loop_for, mail_with_exit_at, open_round, open_saved, saved_attempt, saved_text }
 
 with test_tabs
 
@@ -28,56 +26,6 @@ test "a round is done only once a closed loop has been mailed, and then it stays
   tab.reload()
   mail_with_exit_at(tab, 40)
   expect tab.count(done) == 1 and tab.is_visible("Round 1 (postmarked)")
-}
-
-test "playing in a second tab doesn't lose the first one's postmark" {
-  (first, second) = (open_tab("/"), open_tab("/"))
-  open_round(second, 2)
-  mail_with_exit_at(first, -28)
-  second.type("Exit time", "34")
-  first.reload()
-  expect first.count(done) == 1 and second.count(done) == 1
-}
-
-// A tab saves at every move of a drag, and nothing stops two tabs from saving at the same moment.
-test "a postmark outlasts a save from a tab that hadn't heard of it yet" {
-  tab = open_tab("/")
-
-  // The other tab knows of no postmark, or of a worse one.
-  mail_with_exit_at(tab, each(40, -8))
-  tab.press("escape")
-  stale = stored_text(tab)
-  mail_with_exit_at(tab, -28)
-  tab.store(:local, "progress", stale)
-  tab.reload()
-  tab.click("Postmarks 1/7")
-  expect tab.texts(css(".grade")) == ["★ First class ★"]
-}
-
-test "a postmark that couldn't be saved outlasts another tab's save, and the player is warned" {
-  (first, second) = (open_tab("/"), open_tab("/"))
-  first.set_storage_full(true)
-  mail_with_exit_at(first, -28)
-  first.set_storage_full(false)
-  second.type("Exit time", "34")
-  expect first.count(done) == 1
-  expect first.has_text(role(:alert), failed_save_warning)
-}
-
-test "the page starts afresh if what's saved can't be read" {
-  tab = open_blank_tab()
-  tab.store(:local, "progress", `{"round": "attic"}`)
-  tab.visit("/")
-  expect tab.value("Exit time") == "50"
-}
-
-test "a postmark is kept for this visit even if it can't be saved" {
-  tab = open_tab("/")
-  tab.set_storage_full(true)
-  mail_with_exit_at(tab, -28)
-  tab.click("Next round")
-  tab.type("Exit time", "34")
-  expect tab.is_visible("Postmarks 1/7")
 }
 
 fn open_album(best: [Text]) -> BrowserTab { open_saved(saved_text("forwarding", [], best)) }

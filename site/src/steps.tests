@@ -56,6 +56,12 @@ pub fn enter(tab: BrowserTab, dial_name: Str, text: Str) {
   tab.press("enter")
 }
 
+// Clicks wherever the pointer is, without moving it.
+pub fn click_in_place(tab: BrowserTab) {
+  tab.pointer_down()
+  tab.pointer_up()
+}
+
 // Goes straight to the verdict. If that's a postmark, its dialog is left open.
 pub fn mail(tab: BrowserTab) {
   tab.click("Mail it")

@@ -1,5 +1,5 @@
 import test_tabs { css, open_tab, role, wait }
-import ./steps { enter, figures, mail, note, open_round, visit_round }
+import ./steps { click_in_place, enter, figures, mail, note, open_round, visit_round }
 
 with test_tabs
 
@@ -54,8 +54,7 @@ test "typing sets off no shortcuts" {
 test "a click selects the figure, so that typing replaces it" {
   tab = open_tab("/")
   tab.point_at(field, 30.0, 8.0)
-  tab.pointer_down()
-  tab.pointer_up()
+  click_in_place(tab)
   for key in ["2", "enter"] { tab.press(key) }
   expect tab.value(field) == "2.00 s"
 }

@@ -1,15 +1,24 @@
-// What the page does when its saves fail, and once there's room again.
+// What the page does when its saves fail, in one tab or two, and once there's room again.
 import json
 import random
-import test_tabs { BrowserTab, open_tab, wait }
-import ./rules/progress { Progress }
-import ./rules/rounds { Round }
-import ./steps {
-  clear_site_data, earn_postmark, loop_for, open_round, open_saved, read_dials, saved_attempt,
-  saved_text, set_dials, warns_of_failed_save, win_round,
+import test_tabs { BrowserTab, css, open_tab, role, wait }
+import ../rules/progress { Progress }
+import ../rules/rounds { Round }
+import ../steps {
+  clear_site_data, earn_postmark, failed_save_warning, loop_for, mail_with_exit_at, open_round,
+  open_saved, read_dials, saved_attempt, saved_text, set_dials, warns_of_failed_save, win_round,
 }
 
 with test_tabs
+
+test "a postmark is kept for this visit even if it can't be saved" {
+  tab = open_tab("/")
+  tab.set_storage_full(true)
+  mail_with_exit_at(tab, -28)
+  tab.click("Next round")
+  tab.type("Exit time", "34")
+  expect tab.is_visible("Postmarks 1/7")
+}
 
 fn win_and_run_out_of_room() -> BrowserTab {
   tab = open_tab("/")
@@ -54,6 +63,18 @@ test "warnings don't pile up, however many postmarks can't be saved" {
     tab.click("Dismiss")
     wait(1s)
     expect not warns_of_failed_save(tab)
+  }
+}
+
+test "a postmark that's saved with no room for its spare comes with a warning" {
+  tab = open_tab("/")
+  win_round(tab, 1)
+  tab.store(:unsent, "spare", none)
+  tab.set_storage_full(true)
+  for _ in 0..2 {
+    earn_postmark(tab)
+    expect warns_of_failed_save(tab)
+    tab.click("Dismiss")
   }
 }
 
@@ -157,4 +178,78 @@ test "a change is saved whenever there's room, and a postmark is saved or warned
     if change == :earn { expect is_saved(tab, model) or warns_of_failed_save(tab) }
     expect tab.is_visible("Postmarks {model.postmarked.size}/7")
   }
+}
+
+test "a postmark that couldn't be saved outlasts another tab's save, and the player is warned" {
+  (first, second) = (open_tab("/"), open_tab("/"))
+  first.set_storage_full(true)
+  mail_with_exit_at(first, -28)
+  first.set_storage_full(false)
+  second.type("Exit time", "34")
+  expect first.count(css(".done")) == 1
+  expect first.has_text(role(:alert), failed_save_warning)
+}
+
+test "a postmark that couldn't be saved is saved once there's room, though another tab saved first" {
+  (first, second) = (open_tab("/"), open_tab("/"))
+  first.set_storage_full(true)
+  mail_with_exit_at(first, -28)
+  first.set_storage_full(false)
+  open_round(second, 3)
+  first.click("Next round")
+  first.reload()
+  expect first.is_visible("Postmarks 1/7")
+}
+
+// Each tab has a round of its own, whose loop stays closed through these few nudges.
+test "whichever saves fail, all that two tabs made is kept once each has saved again" {
+  set_time_limit(3m)
+  var rng = random.new(each(1..=4))
+  tabs = [open_tab("/"), open_tab("/")]
+  tabs[0].type("Exit time", "-28")
+  open_round(tabs[1], 2)
+  tabs[1].type("Throw angle", "33")
+  tabs[1].type("Throw speed", "184")
+
+  var exit_speeds = [382, 430]
+  var is_postmarked = [false, false]
+  for _ in 0..8 {
+    (acting, is_full) = (rng.below(2), rng.below(2) == 0)
+    for tab in tabs { tab.set_storage_full(is_full) }
+    if rng.below(3) == 0 {
+      earn_postmark(tabs[acting])
+      is_postmarked[acting] = true
+    } else {
+      tabs[acting].click("Exit speed up")
+      exit_speeds[acting] += 1
+    }
+  }
+
+  // They swap rounds, which is a save that changes no plan.
+  for tab in tabs { tab.set_storage_full(false) }
+  for i, tab in tabs { open_round(tab, [2, 1][i]) }
+  for i, tab in tabs {
+    expect not warns_of_failed_save(tab)
+    expect tab.value("Exit speed") == "{exit_speeds[1 - i]}"
+  }
+
+  for tab in tabs { tab.close() }
+  next_visit = open_tab("/")
+  expect next_visit.is_visible("Postmarks {is_postmarked.count(it => it)}/7")
+  for (round, speed) in [(1, exit_speeds[0]), (2, exit_speeds[1])] {
+    open_round(next_visit, round)
+    expect next_visit.value("Exit speed") == "{speed}"
+  }
+}
+
+test "a tab that's catching up doesn't erase what another version of the page saved" {
+  newer = each(`{"round":"attic"}`, `{"round":"forwarding","drafts":[],"best":[],"medals":3}`)
+  tab = open_tab("/")
+  tab.set_storage_full(true)
+  tab.type("Exit time", "1")
+  tab.set_storage_full(false)
+  tab.store(:local, "progress", newer)
+  tab.type("Exit time", "2")
+  expect tab.stored(:local, "progress") == some(newer)
+  expect tab.has_text(role(:alert), failed_save_warning)
 }

@@ -2,12 +2,12 @@
 import json
 import random
 import test_tabs { BrowserTab, css, open_blank_tab, open_tab, wait }
-import ./rules/plan { Dial }
-import ./rules/progress { Progress }
-import ./rules/rounds { Round }
-import ./steps {
-  figures, loop_for, open_round, open_saved, saved_attempt, saved_text, settings_of, stored_text,
-  warns_of_damage, warns_of_failed_save,
+import ../rules/plan { Dial }
+import ../rules/progress { Progress }
+import ../rules/rounds { Round }
+import ../steps {
+  figures, loop_for, open_round, open_saved, pinned, saved_attempt, saved_text, settings_of,
+  stored_text, warns_of_damage, warns_of_failed_save,
 }
 
 with test_tabs
@@ -58,6 +58,34 @@ test "a postmark whose mark of assistance is damaged is dropped, and doesn't tur
   tab = open_saved(saved_text("forwarding", [], [red, blue.replace(`"is_assisted":true`, mark)]))
   expect tab.is_visible("Round 1 (postmarked)") and inks(tab) == ["red"]
   expect tab.texts(title) == ["Forwarding"] and warns_of_damage(tab)
+}
+
+test "an album from before pins opens as it was, and damaged pins cost only their own plan" {
+  attempts = [
+    saved_attempt("front_counter", loop_for(1)),
+    saved_attempt("return_to_sender", loop_for(3)),
+  ]
+
+  tab = open_saved(saved_text("return_to_sender", attempts, attempts))
+  expect tab.value("Exit angle") == "-166" and tab.is_visible("Postmarks 2/7")
+  expect pinned(tab).is_empty() and not warns_of_damage(tab)
+  expect tab.stored(:local, "progress") == some(saved_text("return_to_sender", attempts, attempts))
+
+  for button in ["Pin Exit angle", "Round 1 (postmarked)", "Pin Exit time"] { tab.click(button) }
+  text = stored_text(tab)
+  tab.close()
+  newer = open_saved(text.replace(`"exit_angle":true`, each(`"exit_angle":7`, `"exit_angle":t`)))
+  expect warns_of_damage(newer) and newer.is_visible("Postmarks 2/7")
+  expect newer.value("Exit time") == "-28" and pinned(newer) == ["Exit time"]
+  newer.click("Round 3 (postmarked)")
+  expect newer.value("Exit angle") == "100" and pinned(newer).is_empty()
+}
+
+test "the page starts afresh if what's saved can't be read" {
+  tab = open_blank_tab()
+  tab.store(:local, "progress", `{"round": "attic"}`)
+  tab.visit("/")
+  expect tab.value("Exit time") == "50"
 }
 
 test "if none of it can be read, the page starts afresh and says so" {

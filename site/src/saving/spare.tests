@@ -2,9 +2,9 @@
 import json
 import random
 import test_tabs { BrowserTab, TabStorageArea, css, open_blank_tab, open_tab, wait }
-import ./steps {
-  earn_postmark, loop_for, open_round, open_saved, pinned, read_dials, saved_attempt, saved_text,
-  warns_of_damage, warns_of_failed_save, win_round,
+import ../steps {
+  loop_for, open_round, open_saved, pinned, read_dials, saved_attempt, saved_text, warns_of_damage,
+  warns_of_failed_save, win_round,
 }
 
 with test_tabs
@@ -119,16 +119,4 @@ test "a spare comes back though the clock has been set back since it was saved" 
   text = saved_text("front_counter", [], [saved_attempt("front_counter", loop_for(1))])
   tab.store(:unsent, "spare", "\{\"text\":{json.encode(text)},\"saved_at_ms\":4000000000000\}")
   expect tab.is_visible("Postmarks 1/7")
-}
-
-test "a postmark that's saved with no room for its spare comes with a warning" {
-  tab = open_tab("/")
-  win_round(tab, 1)
-  tab.store(:unsent, "spare", none)
-  tab.set_storage_full(true)
-  for _ in 0..2 {
-    earn_postmark(tab)
-    expect warns_of_failed_save(tab)
-    tab.click("Dismiss")
-  }
 }
