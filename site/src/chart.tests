@@ -75,6 +75,20 @@ test "the chart can be put away, which gives the floor its room back" {
   expect tab.attribute("Fine", "aria-pressed") == some("true")
 }
 
+test "the chart's choices stay from round to round, but not from visit to visit" {
+  tab = open_tab("/")
+  tab.type("Up", "Exit angle")
+  tab.click("Fine")
+  open_round(tab, 5)
+  expect tab.texts(css(".plot p")) == ["Exit angle, 0.1° a cell →", "Throw angle, 0.1° a cell →"]
+
+  tab.click("Put the chart away")
+  tab.reload()
+  expect tab.texts(css(".room h2")) == ["Forwarding"]
+  expect tab.attribute("Wide", "aria-pressed") == some("true")
+  expect tab.value("Across") == "aim" and tab.value("Up") == "speed"
+}
+
 fn check_in_sight(tab: BrowserTab, width: F64, selectors: [Str]) {
   boxes = selectors.map(selector => tab.bounding_box(css(selector)))
   for i, box in boxes {

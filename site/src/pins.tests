@@ -3,7 +3,7 @@ import test_tabs { BrowserTab, css, open_tab, wait }
 import ./rules/plan { Dial }
 import ./steps {
   enter, loop_for, mail, mismatch_percent, note, open_plan, open_round, pinned, saved_attempt,
-  stored_text,
+  stored_text, visit_round,
 }
 import ./views/units { dial_name }
 
@@ -83,6 +83,25 @@ test "with one dial unpinned, the clerk finds a gain of a single step" {
   enter(tab, "Throw angle", "26")
   mail(tab)
   expect tab.has_text(css(".receipt"), "79%") and tab.texts(css(".sorter")) == ["Clerk assisted"]
+}
+
+test "with one dial unpinned, the clerk offers a miss that's just a centimeter nearer" {
+  tab = visit_round(5)
+  pin_all_but(tab, :speed)
+  tab.click("Assist")
+  expect tab.texts(css(".promise"))
+    == ["In a trial run, this cut the mismatch from 265 cm wide to 264 cm wide."]
+  expect tab.texts(css(".note li")) == ["Throw speed 220 cm/s → 115 cm/s"]
+}
+
+test "with one dial unpinned, the clerk finds a way out of a jam" {
+  tab = open_plan(1, [120, 404, -200, -30, 11, 382])
+  expect tab.texts(css(".mismatch")) == ["jammed"]
+  pin_all_but(tab, :exit_angle)
+  tab.click("Assist")
+  expect tab.texts(css(".promise"))
+    == ["In a trial run, this got the parcel into the chute, with a mismatch of 555%."]
+  expect tab.texts(css(".note li")) == ["Exit angle 1.1° → 4.0°"]
 }
 
 test "pins belong to their round's plan, in every tab, and come back with Undo" {

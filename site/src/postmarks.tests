@@ -1,5 +1,5 @@
 import test_tabs { css, open_tab, role, wait }
-import ./steps { mail, mail_with_exit_at }
+import ./steps { figures, loop_for, mail, mail_with_exit_at, open_plan }
 
 with test_tabs
 
@@ -63,6 +63,19 @@ test "a closed loop that's called back earns nothing" {
   tab.click(each("Undo", "Start over", "Round 2"))
   wait(5s)
   expect tab.is_visible("Postmarks 0/7") and tab.count(role(:dialog)) == 0
+}
+
+test "a parcel is called back by Assist, or by undoing a pin, though its plan stays the same" {
+  (before, recall) = each((some("Pin Exit time"), "Undo"), (none, "Assist"))
+  tab = open_plan(1, loop_for(1))
+  tab.set_frame_rate(10)
+  tab.click("Mail it")
+  if before is some(button) { tab.click(button) }
+  expect tab.is_visible("Skip")
+  tab.click(recall)
+  expect tab.is_visible("Mail it")
+  wait(10s)
+  expect tab.is_visible("Postmarks 0/7") and figures(tab)[2] == "−0.28 s"
 }
 
 test "the whole game can be played to a full album" {

@@ -111,6 +111,18 @@ test "a sideways drag moves its dial as it goes, and is one step to undo" {
   expect tab.value("Exit time") == "50" and tab.is_disabled("Undo")
 }
 
+test "a finger that has gone only a little way sideways sets its dial when it lifts" {
+  set_time_limit(2m)
+  tab = open_phone()
+  slide(tab, touch(tab, slider(:exit_tick), 0.75), 10.0, 0.0)
+  wait(2s)
+  expect tab.value("Exit time setting") == "0.50 s"
+  tab.finger_up()
+  expect tab.value("Exit time setting") == "1.80 s"
+  tab.click("Undo")
+  expect tab.value("Exit time setting") == "0.50 s" and tab.is_disabled("Undo")
+}
+
 test "a finger that's held on a button still repeats it" {
   tab = open_phone()
   _ = touch(tab, "Exit time down", 0.5)

@@ -6,8 +6,8 @@ import ../rules/plan { Dial }
 import ../rules/progress { Progress }
 import ../rules/rounds { Round }
 import ../steps {
-  figures, loop_for, open_round, open_saved, pinned, saved_attempt, saved_text, settings_of,
-  stored_text, warns_of_damage, warns_of_failed_save,
+  figures, loop_for, open_round, open_saved, pinned, read_dials, saved_attempt, saved_text,
+  settings_of, stored_text, warns_of_damage, warns_of_failed_save,
 }
 
 with test_tabs
@@ -58,6 +58,20 @@ test "a postmark whose mark of assistance is damaged is dropped, and doesn't tur
   tab = open_saved(saved_text("forwarding", [], [red, blue.replace(`"is_assisted":true`, mark)]))
   expect tab.is_visible("Round 1 (postmarked)") and inks(tab) == ["red"]
   expect tab.texts(title) == ["Forwarding"] and warns_of_damage(tab)
+}
+
+test "of two plans for one round, the first is kept" {
+  plans = [loop_for(1), loop_for(2)].map(dials => saved_attempt("express_lane", dials))
+  text = saved_text("express_lane", plans, [red])
+  tab = open_saved(text)
+  expect tab.texts(title) == ["Express Lane"] and read_dials(tab) == loop_for(1)
+  expect tab.is_visible("Postmarks 1/7") and warns_of_damage(tab)
+  expect tab.stored(:local, "progress.unread") == some(text)
+}
+
+test "a postmark that's damaged into a plan that doesn't close is lost, with no warning" {
+  tab = open_saved(saved_text("front_counter", [], [red.replace("404", "104"), blue]))
+  expect tab.is_visible("Postmarks 1/7") and not warns_of_damage(tab)
 }
 
 test "an album from before pins opens as it was, and damaged pins cost only their own plan" {

@@ -5,8 +5,9 @@ import test_tabs { BrowserTab, css, open_tab, role, wait }
 import ../rules/progress { Progress }
 import ../rules/rounds { Round }
 import ../steps {
-  clear_site_data, earn_postmark, failed_save_warning, loop_for, mail_with_exit_at, open_round,
-  open_saved, read_dials, saved_attempt, saved_text, set_dials, warns_of_failed_save, win_round,
+  clear_site_data, earn_postmark, enter, failed_save_warning, figures, loop_for, mail_with_exit_at,
+  open_round, open_saved, read_dials, saved_attempt, saved_text, set_dials, warns_of_failed_save,
+  win_round,
 }
 
 with test_tabs
@@ -199,6 +200,20 @@ test "a postmark that couldn't be saved is saved once there's room, though anoth
   first.click("Next round")
   first.reload()
   expect first.is_visible("Postmarks 1/7")
+}
+
+test "a plan that couldn't be saved takes the place of another tab's, at its own tab's next change" {
+  (first, second) = (open_tab("/"), open_tab("/"))
+  first.set_storage_full(true)
+  enter(first, "Exit time", "0.12")
+  first.set_storage_full(false)
+  enter(second, "Exit time", "0.34")
+  expect figures(first)[2] == "0.12 s" and figures(second)[2] == "0.34 s"
+  expect warns_of_failed_save(first)
+
+  first.click("Throw speed up")
+  for tab in [first, second] { expect figures(tab)[1..3] == ["405 cm/s", "0.12 s"] }
+  expect not warns_of_failed_save(first)
 }
 
 // Each tab has a round of its own, whose loop stays closed through these few nudges.
