@@ -8,6 +8,7 @@ import ./rules/postmark { Postmark }
 import ./rules/progress { Progress }
 import ./rules/rounds { Round }
 import ./rules/salvage
+import ./rules/save_format
 
 const storage_key = "progress"
 const spare_key = "spare"
@@ -18,8 +19,8 @@ const unsaved_warning = "Your changes couldn't be saved on this device."
 live slot = storage.slot(
   storage_key,
   Progress(),
-  from_text: salvage.read_whole,
-  to_text: salvage.write,
+  from_text: save_format.read,
+  to_text: save_format.write,
   on.outside_change: collect_again(),
 )
 
@@ -82,7 +83,7 @@ fn is_cleared() -> Bool { Storage.get(:local, storage_key) is none }
 
 fn stored_damage() -> Text? {
   text = try Storage.get(:local, storage_key)
-  if salvage.read_whole(text) is none { text } else { none }
+  if save_format.read(text) is none { text } else { none }
 }
 
 // It waits until it's dismissed, so that warnings never pile up.
@@ -166,14 +167,14 @@ fn stored_progress() -> Progress? {
 
   text = Storage.get(:local, storage_key) else return Progress()
   stored = try json.try_decode<Progress>(text)
-  if salvage.write(stored) == text { stored } else { none }
+  if save_format.write(stored) == text { stored } else { none }
 }
 
 // A spare that's up to date keeps its time, so that each tab that opens after a kill recovers it.
 fn keep_spare() {
   stored = json.try_decode<Spare>(Storage.get(:unsent, spare_key) else "") else Spare {}
-  if @spare.has_failed or salvage.read_whole(stored.text) != some(@progress) {
-    @spare.set(Spare { text: salvage.write(@progress), saved_at_ms: Clock.now().ms() })
+  if @spare.has_failed or save_format.read(stored.text) != some(@progress) {
+    @spare.set(Spare { text: save_format.write(@progress), saved_at_ms: Clock.now().ms() })
   }
 }
 
@@ -182,7 +183,7 @@ fn keep_spare() {
 fn recover() {
   found = @spare.found else return
   if @opened_at.ms() <= found.saved_at_ms <= Clock.now().ms() { return }
-  last_saved = salvage.read_whole(found.text) else return
+  last_saved = save_format.read(found.text) else return
   if last_saved == @progress { return }
 
   mend()

@@ -8,8 +8,8 @@ import ./rounds { Round }
 // back, so editing what's saved can't forge one.
 pub type Progress {
   pub readonly round: Round = :front_counter,
-  drafts: Map<Round, Draft> = Map(),
-  best: Map<Round, Attempt> = Map(),
+  pub readonly drafts: Map<Round, Draft> = Map(),
+  pub readonly best: Map<Round, Attempt> = Map(),
 }
   // No change loses a postmark, or swaps it for a worse one.
   claim every method {
@@ -20,6 +20,7 @@ pub type Progress {
     }
   }
 
+// Its defaults would hide damage, so saves go through save_format.stet.
 pub Progress is Json
 
 // Red ink is better than blue, and in the same ink a closer loop is better.

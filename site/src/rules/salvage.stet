@@ -1,30 +1,10 @@
 // Reads saved progress that may be damaged. It's made of pieces: the open round, each round's plan,
 // and each round's postmark.
-import json { Json }
-import ./desk { Attempt, Draft }
-import ./pins { Pins, no_pins }
-import ./plan { Plan }
+import json
 import ./postmark { award }
 import ./progress { Progress }
 import ./rounds { Round }
-
-// A Progress, an Attempt and a Draft as they're saved, but with no defaults. A default could only
-// be a guess at a damaged field, and would turn a blue postmark red.
-data Whole is Json { round: Round, drafts: Map<Round, json.RawJson>, best: Map<Round, Marked> }
-data Marked is Json { plan: Plan, is_assisted: Bool }
-data Pinned is Json { plan: Plan, pins: Pins, is_assisted: Bool }
-
-// A plan that has no pins is saved just as it was before there were any.
-pub fn write(progress: Progress) -> Text {
-  json.encode(progress).replace("\"pins\":{json.encode(no_pins)},", "")
-}
-
-// It's none unless every piece can be read.
-pub fn read_whole(text: Str) -> Progress? {
-  whole = try json.try_decode<Whole>(text)
-  if whole.drafts.any((_, draft) => read_draft(draft.text()) is none) { return none }
-  json.try_decode<Progress>(text)
-}
+import ./save_format { read_attempt, read_draft }
 
 // Keeps every piece that can be read. The rest are as they were in `known`.
 pub fn read_pieces(text: Str, take known: Progress = Progress()) -> Progress {
@@ -67,19 +47,4 @@ fn torn_list(text: Str, own_heading: Str, other_heading: Str) -> Text {
 // of the others.
 fn pieces_in(list: Str) -> List<(Round, json.RawJson)> {
   list.split('[').filter_map(part => json.try_decode<(Round, json.RawJson)>("[{part.cut(']').0}]"))
-}
-
-fn read_attempt(text: Str) -> Attempt? {
-  marked = try json.try_decode<Marked>(text)
-  Attempt { plan: marked.plan, is_assisted: marked.is_assisted }
-}
-
-fn read_draft(text: Str) -> Draft? {
-  if json.try_decode<Pinned>(text) is some(pinned) {
-    return Draft { plan: pinned.plan, pins: pinned.pins, is_assisted: pinned.is_assisted }
-  }
-
-  // It has no pins only if it has no other field, which could be pins with a damaged name or value.
-  marked = json.decode_strict<Marked>(text) catch _ { return none }
-  Draft { plan: marked.plan, is_assisted: marked.is_assisted }
 }

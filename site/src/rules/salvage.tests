@@ -1,3 +1,7 @@
+import json { Json }
+import ./desk { Attempt, Draft }
+import ./pins { Pins, no_pins }
+
 fn solved(round: Round, is_assisted: Bool) -> (Round, Attempt) {
   (round, Attempt { plan: round.puzzle.known_loop, is_assisted })
 }
@@ -73,16 +77,16 @@ test "a list whose name is damaged is dropped, and isn't taken for the other" {
   damaged = each(`"list":`, `"list:`, "")
   (whole, no_drafts, no_best) =
     (sample(), sample().replace(`"drafts":`, damaged), sample().replace(`"best":`, damaged))
-  expect read_whole(no_drafts) is none and read_whole(no_best) is none
+  expect save_format.read(no_drafts) is none and save_format.read(no_best) is none
   expect some(read_pieces(no_drafts))
-    == read_whole(whole.replace(as_saved(json.encode(drafts)), "[]"))
-  expect some(read_pieces(no_best)) == read_whole(whole.replace(json.encode(best), "[]"))
+    == save_format.read(whole.replace(as_saved(json.encode(drafts)), "[]"))
+  expect some(read_pieces(no_best)) == save_format.read(whole.replace(json.encode(best), "[]"))
 }
 
 test "a postmark that's been given another round's name doesn't cost that round its own" {
   wrong = each(`"front_counter"`, `"dead_letters"`)
   text = sample().replace(`"express_lane"`, wrong)
-  expect read_whole(text) is none
+  expect save_format.read(text) is none
   expect Round.all.filter(round => read_pieces(text).postmark(round) is not none)
     == [:front_counter, :dead_letters]
 }
@@ -97,8 +101,8 @@ test "whatever the page saves is read back, whole or piece by piece" (
     progress.collect(award(round, solved(round, is_assisted).1) else panic("the loop isn't closed"))
   }
 
-  text = write(progress)
-  expect read_whole(text) == some(progress)
+  text = save_format.write(progress)
+  expect save_format.read(text) == some(progress)
   expect read_pieces(text) == progress and read_pieces(json.pretty(text) + "?") == progress
 }
 
@@ -123,6 +127,7 @@ test "pins that can't be read drop their plan, and are never taken for no pins" 
   )
 
   text = sample().replace("\"pins\":{pins}", damaged)
-  expect read_whole(text) is none
-  expect some(read_pieces(text)) == read_whole(sample().replace(json.encode(drafts[1]) + ",", ""))
+  expect save_format.read(text) is none
+  expect some(read_pieces(text))
+    == save_format.read(sample().replace(json.encode(drafts[1]) + ",", ""))
 }
