@@ -3,7 +3,8 @@ import json { Json }
 import notices
 import storage
 import widgets/toasts
-import ./rules/desk { Draft, first_draft }
+import ./rules/desk { Draft }
+import ./rules/merging { Backlog }
 import ./rules/postmark { Postmark }
 import ./rules/progress { Progress }
 import ./rules/rounds { Round }
@@ -38,16 +39,16 @@ live has_failed = @slot.has_failed or @spare.has_failed
 live watcher = storage.watch(storage_key, on.outside_change: look_again())
 var damaged_text = stored_damage()
 var earned_here: List<Postmark> = []
-var unsaved_drafts = Map<Round, Draft>()
+var backlog = Backlog {}
 
 // An open tab keeps what it has when the site's data is cleared.
 var last_known = Progress()
-var was_cleared = false
 
-live salvaged = @damaged_text.map(text => salvage.read_pieces(text, known: @slot.value))
+live salvaged =
+  @damaged_text.map(text => merging.after_damage(@slot.value, salvage.read_pieces(text)))
 
 pub live progress = @slot.found else @salvaged else @last_known
-pub live postmarks = Round.all.filter_map(round => @progress.postmark(round))
+pub live postmarks = @progress.postmarks()
 
 task remember {
   restart on @progress
@@ -61,7 +62,7 @@ task warn_on_opening {
 
 pub fn keep_draft(round: Round, draft: Draft) {
   mend()
-  if draft != @progress.draft(round) { @unsaved_drafts[round] = draft }
+  if draft != @progress.draft(round) { @backlog.drafts[round] = draft }
   @slot.change(it => it.keep_draft(round, draft))
   finish_saving()
 }
@@ -109,7 +110,7 @@ fn look_for_damage() {
 
 fn look_again() {
   look_for_damage()
-  if is_cleared() { @was_cleared = true }
+  if is_cleared() { @backlog.was_cleared = true }
 }
 
 // Saves what can be read of damaged text, or puts back what was cleared. After a failed save,
@@ -127,47 +128,25 @@ fn collect_again() {
   for earned in copy @earned_here { keep_postmark(earned) }
 }
 
-// Once a save has failed, the slot won't save over another tab's, even when there's room again. So
-// this adds what's unsaved here to what's stored, and saves that.
 fn finish_saving() {
-  if @slot.has_failed and stored_progress() is some(stored) {
-    var merged = stored
-    for postmark in @postmarks { merged.collect(postmark) }
-    for round in Round.all {
-      if newest_draft(round, merged.kept_draft(round)) is some(draft) {
-        merged.keep_draft(round, draft)
-      }
-    }
-
-    // The next visit opens at this tab's round.
-    merged.keep_draft(@progress.round, merged.draft(@progress.round))
-    @slot.set(merged)
-  }
-
+  if @slot.has_failed { catch_up() }
   if @slot.has_failed { return }
-  @unsaved_drafts.clear()
-  @was_cleared = false
+  @backlog = Backlog {}
   keep_spare()
   if not @spare.has_failed { warn_again.stop() }
 }
 
-// A tab that opens on cleared storage saves a first plan, which is no newer than this tab's.
-fn newest_draft(round: Round, stored: Draft?) -> Draft? {
-  is_lost = stored is none or (@was_cleared and stored == some(first_draft(round)))
-  @unsaved_drafts.get(round) else if is_lost { @progress.kept_draft(round) } else { stored }
-}
-
-// It's none if it looks like another version's: JSON with more fields than this one's, or with
-// nothing to keep.
-fn stored_progress() -> Progress? {
-  if @damaged_text is some(damaged) {
-    _ = json.parse(damaged) catch _ { return @salvaged }
-    return if salvage.read_pieces(damaged) == Progress() { none } else { @salvaged }
+// Once a save has failed, the slot won't save over another tab's, even when there's room again. So
+// this adds what's unsaved here to what's stored, and saves that.
+fn catch_up() {
+  stored = match salvage.examine(Storage.get(:local, storage_key)) {
+    :nothing => Progress()
+    :whole(progress) => progress
+    :damaged(pieces) => merging.after_damage(@slot.value, pieces)
+    :another_version => return
   }
 
-  text = Storage.get(:local, storage_key) else return Progress()
-  stored = try json.try_decode<Progress>(text)
-  if save_format.write(stored) == text { stored } else { none }
+  @slot.set(merging.after_failed_save(stored, @progress, @backlog))
 }
 
 // A spare that's up to date keeps its time, so that each tab that opens after a kill recovers it.
@@ -189,11 +168,11 @@ fn recover() {
   mend()
   for round in Round.all {
     if last_saved.postmark(round) is some(postmark) { @earned_here.push(postmark) }
-    if last_saved.kept_draft(round) is some(draft) { @unsaved_drafts[round] = draft }
+    if last_saved.kept_draft(round) is some(draft) { @backlog.drafts[round] = draft }
   }
 
   // It's one save, since a tab that heard only part of it could save over the rest.
-  @slot.change(it => it = salvage.read_pieces(found.text, known: it))
+  @slot.change(it => it = merging.after_kill(it, last_saved))
   finish_saving()
   @recovered_round = last_saved.round
 }

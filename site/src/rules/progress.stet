@@ -60,6 +60,10 @@ pub fn Progress.postmark(self, round: Round) -> Postmark? {
   award(round, try @best.get(round))
 }
 
+pub fn Progress.postmarks(self) -> List<Postmark> {
+  Round.all.filter_map(round => @postmark(round))
+}
+
 pub fn Progress.collect(edit self, earned: Postmark) {
   // The album ends up with this postmark or one that's as good, and gains no other.
   claim if @postmark(earned.round) returns kept { is_as_good(kept, earned) }
@@ -74,8 +78,8 @@ pub fn Progress.collect(edit self, earned: Postmark) {
   @best[earned.round] = earned.attempt
 }
 
-// Takes in what could be read of a damaged save. Damage to a round's name can give another round
-// two plans, and then the first counts.
+// Takes in another copy's pieces, whose plans replace these. Damage to a round's name can give
+// another round two plans, and then the first counts.
 pub fn Progress.take_in(edit self, open: Round?, drafts: [(Round, Draft)], postmarks: [Postmark]) {
   claim @round == (open else old @round)
   claim every round: Round {

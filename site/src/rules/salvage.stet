@@ -1,22 +1,44 @@
 // Reads saved progress that may be damaged. It's made of pieces: the open round, each round's plan,
 // and each round's postmark.
 import json
-import ./postmark { award }
+import ./desk { Draft }
+import ./postmark { Postmark, award }
 import ./progress { Progress }
 import ./rounds { Round }
 import ./save_format { read_attempt, read_draft }
 
-// Keeps every piece that can be read. The rest are as they were in `known`.
-pub fn read_pieces(text: Str, take known: Progress = Progress()) -> Progress {
+pub data Pieces { open_round: Round?, drafts: List<(Round, Draft)>, postmarks: List<Postmark> }
+
+// What a tab can find in storage.
+pub type Stored = nothing | whole(Progress) | damaged(Pieces) | another_version
+
+// Text is taken for another version's if it's JSON that isn't as this version would write it, or
+// that has nothing to keep.
+pub fn examine(stored: Text?) -> Stored {
+  text = stored else return :nothing
+  if save_format.read(text) is some(progress) {
+    return if save_format.write(progress) == text { :whole(progress) } else { :another_version }
+  }
+
+  pieces = read_pieces(text)
+  _ = json.parse(text) catch _ { return :damaged(pieces) }
+  if pieces.has_nothing_to_keep() { :another_version } else { :damaged(pieces) }
+}
+
+// The page would open on the first round anyway.
+fn Pieces.has_nothing_to_keep(self) -> Bool {
+  @open_round is none | some(:front_counter) and @drafts.is_empty() and @postmarks.is_empty()
+}
+
+// Finds every piece that can be read.
+pub fn read_pieces(text: Str) -> Pieces {
   // Text that was edited by hand may have spaces after its names.
   unspaced = text.split(':').map(part => part.trim()).join(":")
-  open = open_round(unspaced)
   drafts = pieces_in(list_named("drafts", "best", unspaced))
     .filter_map(((round, piece)) => (round, try read_draft(piece.text())))
-  best = pieces_in(list_named("best", "drafts", unspaced))
+  postmarks = pieces_in(list_named("best", "drafts", unspaced))
     .filter_map(((round, piece)) => award(round, try read_attempt(piece.text())))
-  known.take_in(open, drafts, best)
-  known
+  Pieces { open_round: open_round(unspaced), drafts, postmarks }
 }
 
 fn open_round(text: Str) -> Round? {

@@ -1,5 +1,6 @@
 import json { Json }
-import ./desk { Attempt, Draft }
+import ./desk { Attempt }
+import ./merging
 import ./pins { Pins, no_pins }
 
 fn solved(round: Round, is_assisted: Bool) -> (Round, Attempt) {
@@ -33,6 +34,8 @@ fn sample() -> Text {
 
 fn as_saved(text: Str) -> Text { text.replace("\"pins\":{json.encode(no_pins)},", "") }
 
+fn salvaged(text: Str) -> Progress { merging.after_damage(Progress(), read_pieces(text)) }
+
 // Whether a piece of the sample lies wholly outside the bytes in `from..to`.
 fn is_untouched(piece: Str, from: Int, to: Int) -> Bool {
   start = sample().cut_text(piece).0.size
@@ -42,7 +45,7 @@ fn is_untouched(piece: Str, from: Int, to: Int) -> Bool {
 // Replaces some of the sample. Every other piece has to be kept, and none may be made up.
 fn check_damage(from: Int, to: Int, replacement: Str) {
   text = sample()
-  kept = read_pieces(text[..from] + replacement + text[to..])
+  kept = salvaged(text[..from] + replacement + text[to..])
   if is_untouched(`"round":"forwarding"`, from, to) { expect kept.round == :forwarding }
   expect kept.round is :forwarding | :front_counter
 
@@ -78,16 +81,16 @@ test "a list whose name is damaged is dropped, and isn't taken for the other" {
   (whole, no_drafts, no_best) =
     (sample(), sample().replace(`"drafts":`, damaged), sample().replace(`"best":`, damaged))
   expect save_format.read(no_drafts) is none and save_format.read(no_best) is none
-  expect some(read_pieces(no_drafts))
+  expect some(salvaged(no_drafts))
     == save_format.read(whole.replace(as_saved(json.encode(drafts)), "[]"))
-  expect some(read_pieces(no_best)) == save_format.read(whole.replace(json.encode(best), "[]"))
+  expect some(salvaged(no_best)) == save_format.read(whole.replace(json.encode(best), "[]"))
 }
 
 test "a postmark that's been given another round's name doesn't cost that round its own" {
   wrong = each(`"front_counter"`, `"dead_letters"`)
   text = sample().replace(`"express_lane"`, wrong)
   expect save_format.read(text) is none
-  expect Round.all.filter(round => read_pieces(text).postmark(round) is not none)
+  expect Round.all.filter(round => salvaged(text).postmark(round) is not none)
     == [:front_counter, :dead_letters]
 }
 
@@ -103,13 +106,13 @@ test "whatever the page saves is read back, whole or piece by piece" (
 
   text = save_format.write(progress)
   expect save_format.read(text) == some(progress)
-  expect read_pieces(text) == progress and read_pieces(json.pretty(text) + "?") == progress
+  expect salvaged(text) == progress and salvaged(json.pretty(text) + "?") == progress
 }
 
 test "a plan that's damaged into the shape of the open round doesn't change that" {
   text =
     sample().replace(as_saved(json.encode(drafts[0])), `{"round":"express_lane"}`) + each("", "?")
-  expect read_pieces(text).round == :forwarding
+  expect salvaged(text).round == :forwarding
 }
 
 test "pins that can't be read drop their plan, and are never taken for no pins" {
@@ -128,6 +131,18 @@ test "pins that can't be read drop their plan, and are never taken for no pins" 
 
   text = sample().replace("\"pins\":{pins}", damaged)
   expect save_format.read(text) is none
-  expect some(read_pieces(text))
+  expect some(salvaged(text))
     == save_format.read(sample().replace(json.encode(drafts[1]) + ",", ""))
+}
+
+test "another version's text is told from damage" {
+  expect examine(none) == :nothing and examine(sample()) is :whole(_)
+  for text in ["", "?", sample() + "?", `{"round":"forwarding"}`] {
+    expect examine(text) is :damaged(_)
+  }
+
+  with_medals = sample().replace(`"best":`, `"medals":3,"best":`)
+  for text in [`{"round":"attic"}`, `{"round":"front_counter"}`, "null", with_medals] {
+    expect examine(text) == :another_version
+  }
 }
