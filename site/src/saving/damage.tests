@@ -2,7 +2,6 @@
 import json
 import random
 import test_tabs { BrowserTab, css, open_blank_tab, open_tab, wait }
-import ../rules/plan { Dial }
 import ../rules/progress { Progress }
 import ../rules/rounds { Round }
 import ../steps {
