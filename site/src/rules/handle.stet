@@ -2,7 +2,7 @@
 import ./chute
 import ./floor
 import ./motion { Motion }
-import ./plan { Plan }
+import ./plan { Plan, Unit }
 import ./room { Room }
 import ./vector { Vector }
 
@@ -20,7 +20,8 @@ pub fn Handle.position(self, room: Room, plan: Plan) -> Vector {
     :throw_arrow => arrow_tip(room.throw(plan))
     :exit_arrow => {
       // The exit's own velocity is rounded, which at a low speed is enough to shift its angle.
-      velocity = room.outlet.forward.turned(F64(plan.exit_angle) / 10.0) * F64(plan.exit_speed)
+      heading = room.outlet.forward.turned(Unit.degrees.from_steps(plan.exit_angle))
+      velocity = heading * F64(plan.exit_speed)
       arrow_tip(Motion { ..room.exit(plan), velocity })
     }
     :exit_parcel => room.exit(plan).position
@@ -43,6 +44,6 @@ pub fn Handle.moved(self, room: Room, plan: Plan, spot: Vector) -> Plan {
 }
 
 fn read_arrow(arrow: Vector, straight_ahead: Vector) -> (Int, Int) {
-  angle = chute.nearest(arrow.degrees_from(straight_ahead) * 10.0)
+  angle = Unit.degrees.nearest_steps(arrow.degrees_from(straight_ahead))
   (angle, chute.nearest((arrow.length() - floor.parcel_radius) / arrow_seconds))
 }

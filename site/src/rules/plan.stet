@@ -3,8 +3,8 @@ import json { Json }
 import ./chute { Crossing }
 import ./vector { Vector }
 
-// Angles are in tenths of a degree clockwise, speeds in centimeters a second, and the place in
-// centimeters.
+// A setting is a whole number of its dial's steps, whose size is given by `Unit`. Angles go
+// clockwise.
 pub type Aim = Int where -400 <= it <= 400
 pub type Speed = Int where 60 <= it <= 600
 pub type ExitTick = Int where -200 <= it <= 300
@@ -33,13 +33,30 @@ pub fn Plan.new(
   Plan { aim, speed, exit_tick, exit_place, exit_angle, exit_speed }
 }
 
-pub table Dial | low: Int | high: Int {
-  aim          | -400     | 400
-  speed        | 60       | 600
-  exit_tick    | -200     | 300
-  exit_place   | -90      | 90
-  exit_angle   | -700     | 700
-  exit_speed   | 60       | 600
+// What a dial measures. `symbol` is as it follows a figure, and one step of the dial changes the
+// last of the figure's decimal `places`.
+pub table Unit         | symbol: Str | places: u8 {
+  degrees              | "°"         | 1
+  centimeters_a_second | " cm/s"     | 0
+  seconds              | " s"        | 2
+  centimeters          | " cm"       | 0
+}
+
+const steps_per_unit = Unit.all.map(unit => F64(10.pow(Int(unit.places))))
+
+pub fn Unit.from_steps(self, steps: Int) -> F64 { F64(steps) / steps_per_unit[Int(self)] }
+
+pub fn Unit.nearest_steps(self, amount: F64) -> Int {
+  chute.nearest(amount * steps_per_unit[Int(self)])
+}
+
+pub table Dial | low: Int | high: Int | unit: Unit {
+  aim          | -400     | 400       | :degrees
+  speed        | 60       | 600       | :centimeters_a_second
+  exit_tick    | -200     | 300       | :seconds
+  exit_place   | -90      | 90        | :centimeters
+  exit_angle   | -700     | 700       | :degrees
+  exit_speed   | 60       | 600       | :centimeters_a_second
 }
 
 pub fn Plan.get(self, dial: Dial) -> Int {
@@ -74,7 +91,7 @@ pub fn Plan.nudged(self, dial: Dial, steps: Int) -> Plan { @turned(dial, @get(di
 pub fn Plan.proposed_exit(self) -> Crossing {
   claim result.tick == @exit_tick and result.place == 10 * @exit_place
 
-  velocity = Vector(F64(@exit_speed), 0.0).turned(F64(@exit_angle) / 10.0)
+  velocity = Vector(F64(@exit_speed), 0.0).turned(Unit.degrees.from_steps(@exit_angle))
   Crossing {
     tick: @exit_tick,
     place: @exit_place * 10,

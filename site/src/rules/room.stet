@@ -4,7 +4,7 @@ import ./comparison { Tolerance }
 import ./floor { Bumper }
 import ./meeting { Meeting }
 import ./motion { Motion }
-import ./plan { Plan }
+import ./plan { Plan, Unit }
 import ./vector { Vector }
 
 // The parcel is thrown from the `counter`, and an aim of zero sends it along `facing`.
@@ -18,7 +18,7 @@ pub data Room {
 }
 
 pub fn Room.throw(self, plan: Plan) -> Motion {
-  velocity = @facing.turned(F64(plan.aim) / 10.0) * F64(plan.speed)
+  velocity = @facing.turned(Unit.degrees.from_steps(plan.aim)) * F64(plan.speed)
   Motion { time: 0.0, position: @counter, velocity }
 }
 

@@ -2,21 +2,13 @@
 import unicode
 import ./plan { Dial }
 
-// A dial's unit, and the decimal place that one of its steps changes.
-table notation(dial: Dial) -> (Str, Size) {
-  :aim or :exit_angle   => ("°", 1)
-  :speed or :exit_speed => ("cm/s", 0)
-  :exit_tick            => ("s", 2)
-  :exit_place           => ("cm", 0)
-}
-
 // It's none if the text isn't a number, or its nearest step is out of range.
 pub fn read_setting(dial: Dial, text: Str) -> Int? {
   claim if result is some(setting) { dial.low <= setting <= dial.high }
 
-  (unit, places) = notation(dial)
+  (symbol, places) = (dial.unit.symbol.trim(), dial.unit.places)
   plain = unicode.trim(text).lower_ascii().replace("−", "-")
-  number = unicode.trim(plain.strip_suffix(unit) else plain)
+  number = unicode.trim(plain.strip_suffix(symbol) else plain)
   steps = match number.strip_prefix("-") {
     some(digits) => -(try nearest_step(digits, places))
     none => try nearest_step(number.strip_prefix("+") else number, places)

@@ -1,7 +1,7 @@
 // The parts of a room that never move.
 import ../rules/chute { Mouth }
 import ../rules/floor { Bumper }
-import ../rules/plan { Dial }
+import ../rules/plan { Dial, Unit }
 import ../rules/room { Room }
 import ../rules/vector { Vector }
 import ./shapes { line_through, moved_to, placed, point }
@@ -45,8 +45,8 @@ pub view Floor(room: Room) {
 
 // A mat, with a fan that shows how far the throw can be turned.
 view Counter(room: Room) {
-  live left = Vector(96.0, 0.0).turned(F64(Dial.aim.low) / 10.0)
-  live right = Vector(96.0, 0.0).turned(F64(Dial.aim.high) / 10.0)
+  live left = Vector(96.0, 0.0).turned(Unit.degrees.from_steps(Dial.aim.low))
+  live right = Vector(96.0, 0.0).turned(Unit.degrees.from_steps(Dial.aim.high))
 
   <g class="counter" transform={placed(room.counter, room.facing)}>
     <path d="M0 0 L{point(@left)} A96 96 0 0 1 {point(@right)} Z"/>

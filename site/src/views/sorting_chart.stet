@@ -8,12 +8,27 @@ import ./cells { CellKey, Cells }
 import ./units
 import ./wording
 
+// No part of the floor is ten meters from a round's mouth, so a distance has three digits at most.
+const longest_distance = 999
+
 // No real cell takes more letters or digits to describe.
 const wordiest_cell = Cell {
   spot: Spot {},
-  plan: Plan(-400, 600, -200, -90, -700, 600),
-  outcome: :late(999),
+  plan: Plan(
+    wordiest_setting(:aim),
+    wordiest_setting(:speed),
+    wordiest_setting(:exit_tick),
+    wordiest_setting(:exit_place),
+    wordiest_setting(:exit_angle),
+    wordiest_setting(:exit_speed),
+  ),
+  outcome: :late(longest_distance),
   grade: :nothing,
+}
+
+// It's at one end of the dial, and a minus sign takes room.
+fn wordiest_setting(dial: Dial) -> Int {
+  if dial.low < 0 { dial.low } else { dial.high }
 }
 
 pub view SortingChart() {

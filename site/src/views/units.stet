@@ -1,16 +1,17 @@
 // How the page writes its numbers.
 import ../rules/chute { Crossing }
-import ../rules/plan { Dial }
+import ../rules/plan { Dial, Unit }
 
-pub fn seconds(ticks: Int) -> Text { "{decimal(chute.seconds(ticks), 2)} s" }
-pub fn centimeters(millimeters: Int) -> Text { "{decimal(F64(millimeters) / 10.0, 1)} cm" }
-pub fn degrees(angle: F64) -> Text { "{decimal(angle, 1)}°" }
+pub fn seconds(ticks: Int) -> Text { figure(:seconds, chute.seconds(ticks)) }
 
+// The chute reads to a millimeter, which is finer than the dials go.
+pub fn centimeters(millimeters: Int) -> Text { "{decimal(in_centimeters(millimeters), 1)} cm" }
 pub fn speed(millimeters: Int) -> Text { "{centimeters(millimeters)}/s" }
 
 pub fn velocity(crossing: Crossing) -> Text {
-  (forward, sideways) = (F64(crossing.forward) / 10.0, F64(crossing.sideways) / 10.0)
-  "{decimal(forward.hypot(sideways), 0)} cm/s {degrees(sideways.atan2(forward).to_degrees())}"
+  (forward, sideways) = (in_centimeters(crossing.forward), in_centimeters(crossing.sideways))
+  (size, angle) = (forward.hypot(sideways), sideways.atan2(forward).to_degrees())
+  "{figure(:centimeters_a_second, size)} {figure(:degrees, angle)}"
 }
 
 pub table dial_name(dial: Dial) -> Str {
@@ -22,14 +23,11 @@ pub table dial_name(dial: Dial) -> Str {
   :exit_speed => "Exit speed"
 }
 
-pub fn setting(dial: Dial, value: Int) -> Text {
-  match dial {
-    :aim | :exit_angle => degrees(F64(value) / 10.0)
-    :speed | :exit_speed => "{value} cm/s"
-    :exit_tick => seconds(value)
-    :exit_place => "{decimal(F64(value), 0)} cm"
-  }
-}
+pub fn setting(dial: Dial, value: Int) -> Text { figure(dial.unit, dial.unit.from_steps(value)) }
+
+fn figure(unit: Unit, amount: F64) -> Text { decimal(amount, unit.places) + unit.symbol }
+
+fn in_centimeters(millimeters: Int) -> F64 { F64(millimeters) / 10.0 }
 
 // Adding zero turns the negative zero that rounding can leave into a plain one.
 fn decimal(value: F64, places: u8) -> Text {
