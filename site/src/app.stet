@@ -24,7 +24,8 @@ import ./views/verdict { Verdict }
 // What's saved changes only in these three ways.
 claim never uses Storage.set except [saved.keep_draft, saved.keep_postmark, saved.recover]
 
-// Only Undo and Redo can put back a plan along with pins and a mark of their own.
+// Only Undo and Redo can give a desk a plan along with pins and a mark of their own. The one other
+// way back is `game.cancel_gesture`, which puts back the whole desk from before a gesture.
 claim never uses Desk.restore except [game.step_back, game.step_forward]
 
 // A new desk has a saved plan and its mark, so making one is no way to shed the mark.

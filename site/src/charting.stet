@@ -1,6 +1,6 @@
 // What the sorting chart shows, and the spot that's being pointed at. None of it is saved.
 import ./game
-import ./rules/chart { Chart, Spot, Zoom }
+import ./rules/chart { Cell, Chart, Spot, Zoom }
 import ./rules/plan { Dial }
 
 pub var is_open = true
@@ -12,6 +12,9 @@ pub live pointed = if @cursor is some(spot) {
 } else {
   none
 }
+
+// A cell is dimmed if picking it would move a pinned dial.
+pub fn is_dimmed(cell: Cell) -> Bool { not game.pins.allow(game.plan, cell.plan) }
 
 pub fn set_open(is_open: Bool) {
   @is_open = is_open

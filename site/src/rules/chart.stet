@@ -7,6 +7,7 @@ import ./trial { Outcome, Trial }
 
 // There are this many cells on each side of the middle one.
 pub const reach = 12
+pub const side = 2 * reach + 1
 
 pub type Offset = Int where -reach <= it <= reach
 

@@ -1,11 +1,9 @@
 // The sorting chart's cells. A drag redraws them all, so those that look alike share one path.
 import ../charting
 import ../game
-import ../rules/chart { Cell, Grade, Offset, Spot, reach }
-import ../rules/plan { Plan }
+import ../rules/chart { Cell, Grade, Spot, reach, side }
+import ./cell_input { cell_pointer, press_key }
 import ./wording
-
-const side = 2 * reach + 1
 
 // A parcel that goes in is a shade paler for each of these that its mismatch is over.
 const shade_percents = [150, 250, 400, 700]
@@ -16,7 +14,7 @@ pub view Cells() {
     aria-label="Chart cells"
     aria-describedby="readout"
     tabindex="0"
-    on.keydown={press(event)}
+    on.keydown={press_key(event)}
     on.blur={charting.point_at(none)}
   >
     <Picture/>
@@ -24,45 +22,20 @@ pub view Cells() {
 }
 
 view Picture() {
-  var plan_at_press: Plan? = none
-  var last_pointed_from: (F64, F64)? = none
-
-  // A click's own position is rounded to a whole pixel, which can be in the next cell.
-  var spot_at_release: Spot? = none
-
+  live pointer = cell_pointer()
   live cells = charting.chart.cells(game.room, game.plan)
-  live dimmed = @cells.filter(cell => not game.pins.allow(game.plan, cell.plan))
-
-  fn point(event: PointerEvent) {
-    @last_pointed_from = (event.client_x, event.client_y)
-    charting.point_at(spot_under(event))
-  }
-
-  // While the pointer rests, a key or a new layout can part it from the cell in the readout. That's
-  // the one to pick.
-  fn release(event: PointerEvent) {
-    has_moved = @last_pointed_from != some((event.client_x, event.client_y))
-    if has_moved or charting.cursor is none { point(event) }
-    @spot_at_release = charting.cursor
-  }
-
-  // The cells shift whenever the plan changes. So after half a double click, or a press that took a
-  // typed setting, the one under the pointer isn't the one that was aimed at.
-  fn click(event: PointerEvent) {
-    spot = @spot_at_release else return
-    if event.click_count != 2 and @plan_at_press == some(game.plan) { charting.pick(spot) }
-  }
+  live dimmed = @cells.filter(cell => charting.is_dimmed(cell))
 
   <svg
     class="cells"
-    class.pickable={charting.pointed is some(cell) and game.pins.allow(game.plan, cell.plan)}
+    class.pickable={charting.pointed is some(cell) and not charting.is_dimmed(cell)}
     viewBox="{-reach} {-reach} {side} {side}"
     role="presentation"
-    on.pointerdown={@plan_at_press = game.plan}
-    on.pointermove={point(event)}
+    on.pointerdown={@pointer.press()}
+    on.pointermove={@pointer.point(event)}
     on.pointerleave={charting.point_at(none)}
-    on.pointerup={release(event)}
-    on.click={click(event)}
+    on.pointerup={@pointer.release(event)}
+    on.click={@pointer.click(event)}
   >
     for grade in Grade.all {
       graded = @cells.filter(cell => cell.grade == grade)
@@ -77,35 +50,6 @@ view Picture() {
       <path class="cursor" d={drawn_at([spot], "m-.25 -.25 h1.5 v1.5 h-1.5")}/>
     }
   </svg>
-}
-
-fn spot_under(event: PointerEvent) -> Spot? {
-  column = try (F64(side) * event.x / event.width).floor().to_int()
-  row = try (F64(side) * event.y / event.height).floor().to_int()
-  Spot(try Offset.of(column - reach), try Offset.of(reach - row))
-}
-
-fn press(event: KeyEvent) {
-  if event.alt or event.ctrl or event.meta { return }
-
-  var spot = charting.cursor else Spot {}
-  match event.key {
-    "ArrowLeft" => spot.right = max(spot.right - 1, -reach)
-    "ArrowRight" => spot.right = min(spot.right + 1, reach)
-    "ArrowDown" => spot.up = max(spot.up - 1, -reach)
-    "ArrowUp" => spot.up = min(spot.up + 1, reach)
-    "Enter" => {
-      before = game.plan
-      charting.pick(spot)
-
-      // The cursor goes with the cell that was picked, which is now in the middle.
-      if game.plan != before { spot = Spot {} }
-    }
-    else => return
-  }
-
-  charting.point_at(spot)
-  event.prevent_default()
 }
 
 // In this order it takes just three lines on a phone, which has no room for a fourth.

@@ -95,7 +95,7 @@ view Readout() {
     <div class="longest" aria-hidden="true"><Reading cell={wordiest_cell} is_dimmed={true}/></div>
     <div id="readout" role="status">
       if charting.pointed is some(cell) {
-        <Reading cell={cell} is_dimmed={not game.pins.allow(game.plan, cell.plan)}/>
+        <Reading cell={cell} is_dimmed={charting.is_dimmed(cell)}/>
       } else if charting.cursor is not none {
         <p>"That’s beyond a dial’s range."</p>
       } else {
