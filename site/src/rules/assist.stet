@@ -4,7 +4,7 @@ import ./newton
 import ./pins { Pins, no_pins }
 import ./plan { Dial, Plan }
 import ./room { Room }
-import ./rounding
+import ./round_figures
 import ./survey { survey }
 import ./trial { Outcome, Trial, has_less_mismatch }
 
@@ -44,7 +44,7 @@ pub fn suggest(room: Room, plan: Plan, known_loop: Plan, pins: Pins = no_pins) -
 
   // The offer is the rounded advice whenever that helps, and only otherwise the unrounded.
   claim if fine_advice(room, plan, known_loop, pins) is some(advice) {
-    rounded = rounding.round_changes(plan, advice.plan)
+    rounded = round_figures.round_changes(plan, advice.plan)
     helps = has_less_mismatch(Trial(room, rounded).outcome, Trial(room, plan).outcome)
     result is some(offer) and offer.plan == if helps { rounded } else { advice.plan }
   }
@@ -57,7 +57,7 @@ pub fn suggest(room: Room, plan: Plan, known_loop: Plan, pins: Pins = no_pins) -
   }
 
   fine = try fine_advice(room, plan, known_loop, pins)
-  try_out(room, rounding.round_changes(plan, fine.plan), Trial(room, plan).outcome) else fine
+  try_out(room, round_figures.round_changes(plan, fine.plan), Trial(room, plan).outcome) else fine
 }
 
 // The clerk prefers the advice that's easiest to follow: one dial if that helps a lot, and
