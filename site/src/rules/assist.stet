@@ -1,10 +1,10 @@
 // The clerk behind the assist button, who guesses freely but gives every guess a trial run.
-import ./chute
 import ./newton
 import ./pins { Pins, no_pins }
 import ./plan { Dial, Plan }
 import ./room { Room }
 import ./round_figures
+import ./rounding
 import ./survey { survey }
 import ./trial { Outcome, Trial, has_less_mismatch }
 
@@ -188,7 +188,7 @@ fn steps_between(from: Plan, to: Plan, pins: Pins) -> List<Plan> {
 fn turned_by(plan: Plan, turns: [F64], share: F64) -> Plan {
   var turned = plan
   for i, dial in Dial.all {
-    turned = turned.nudged(dial, chute.nearest(turns[i] * share))
+    turned = turned.nudged(dial, rounding.nearest(turns[i] * share))
   }
 
   turned

@@ -1,6 +1,7 @@
 // The chute, which has a mouth that takes parcels in and one that lets them out in the past.
 import ./floor { Side }
 import ./motion { Motion }
+import ./rounding { nearest }
 import ./vector { Vector }
 
 pub const ticks_per_second = 100
@@ -80,11 +81,3 @@ pub fn Mouth.motion(self, crossing: Crossing) -> Motion {
 }
 
 pub fn millimeters(centimeters: F64) -> Int { nearest(centimeters * 10.0) }
-
-// Rounds a distance up to a centimeter. The arithmetic can leave a whole one a trace too long, by
-// far less than what's taken off here.
-pub fn rounded_up(centimeters: F64) -> Int { nearest((centimeters - 1e-9).ceil()) }
-
-pub fn nearest(value: F64) -> Int {
-  value.round().to_int() else panic("a measurement isn't a number")
-}

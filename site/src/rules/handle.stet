@@ -1,9 +1,9 @@
 // The three things on the floor that can be dragged, and what dragging each does to a plan.
-import ./chute
 import ./floor
 import ./motion { Motion }
 import ./plan { Plan, Unit }
 import ./room { Room }
+import ./rounding
 import ./vector { Vector }
 
 // An arrow begins at the parcel's rim, and reaches as far as it slides in this many seconds.
@@ -39,11 +39,11 @@ pub fn Handle.moved(self, room: Room, plan: Plan, spot: Vector) -> Plan {
       (angle, speed) = read_arrow(spot - room.exit(plan).position, room.outlet.forward)
       plan.turned(:exit_angle, angle).turned(:exit_speed, speed)
     }
-    :exit_parcel => plan.turned(:exit_place, chute.nearest(room.outlet.place_of(spot)))
+    :exit_parcel => plan.turned(:exit_place, rounding.nearest(room.outlet.place_of(spot)))
   }
 }
 
 fn read_arrow(arrow: Vector, straight_ahead: Vector) -> (Int, Int) {
   angle = Unit.degrees.nearest_steps(arrow.degrees_from(straight_ahead))
-  (angle, chute.nearest((arrow.length() - floor.parcel_radius) / arrow_seconds))
+  (angle, rounding.nearest((arrow.length() - floor.parcel_radius) / arrow_seconds))
 }

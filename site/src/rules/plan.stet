@@ -1,6 +1,7 @@
 // The six numbers that the player chooses.
 import json { Json }
 import ./chute { Crossing }
+import ./rounding
 import ./vector { Vector }
 
 // A setting is a whole number of its dial's steps, whose size is given by `Unit`. Angles go
@@ -47,7 +48,7 @@ const steps_per_unit = Unit.all.map(unit => F64(10.pow(Int(unit.places))))
 pub fn Unit.from_steps(self, steps: Int) -> F64 { F64(steps) / steps_per_unit[Int(self)] }
 
 pub fn Unit.nearest_steps(self, amount: F64) -> Int {
-  chute.nearest(amount * steps_per_unit[Int(self)])
+  rounding.nearest(amount * steps_per_unit[Int(self)])
 }
 
 pub table Dial | low: Int | high: Int | unit: Unit {

@@ -4,6 +4,7 @@ import ./comparison { Gap, Gaps }
 import ./meeting { Meeting }
 import ./plan { Plan }
 import ./room { Room }
+import ./rounding
 
 // A parcel has missed if it drops off the floor, and is late if it's still there at closing time.
 // Either way, it ends up some centimeters from the mouth.
@@ -58,7 +59,7 @@ pub fn Trial.new(room: Room, plan: Plan) -> Trial {
   } else if meeting.is_jammed {
     :jammed
   } else {
-    centimeters = chute.rounded_up(room.inlet.distance_to(meeting.younger.end().position))
+    centimeters = rounding.rounded_up(room.inlet.distance_to(meeting.younger.end().position))
     if meeting.younger.is_called_off() { :late(centimeters) } else { :missed(centimeters) }
   }
 

@@ -1,6 +1,6 @@
 // How the page describes a trial.
 import ../rules/chart { Grade }
-import ../rules/chute
+import ../rules/rounding
 import ../rules/trial { Outcome, Trial }
 
 pub fn summary(run: Trial) -> Text {
@@ -9,7 +9,7 @@ pub fn summary(run: Trial) -> Text {
     :delivered(_, _) => "It goes in, but comes out differently."
     :missed(_) if not run.meeting.bumps.is_empty() => "They collide, but it misses the chute."
     :missed(_) => match run.meeting.closest_pass() {
-      some(pass) => "They pass {chute.rounded_up(pass.clearance())} cm apart."
+      some(pass) => "They pass {rounding.rounded_up(pass.clearance())} cm apart."
       none => "They’re never on the floor together."
     }
     :late(_) => "It's still sliding at closing time."
