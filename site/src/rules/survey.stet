@@ -16,12 +16,16 @@ pub fn survey(room: Room, plan: Plan, dial: Dial) -> List<Stretch> {
   for sample in 0..=samples {
     value = dial.low + (dial.high - dial.low) * sample / samples
     prospect = prospect_of(Trial(room, plan.turned(dial, value)))
-    if prospect != :nothing and sample > 0 { stretches[stretches.size - 1].painted_to = value }
-    if stretches.last()?.prospect == some(prospect) {
-      stretches[stretches.size - 1].to = value
-    } else {
-      stretches.push(Stretch { prospect, from: value, to: value, painted_to: value })
+    if edit stretches.last() is some(last) {
+      // Paint on up to this sample, or a gray gap would show where two colors should meet.
+      if prospect != :nothing { last.painted_to = value }
+      if prospect == last.prospect {
+        last.to = value
+        continue
+      }
     }
+
+    stretches.push(Stretch { prospect, from: value, to: value, painted_to: value })
   }
 
   stretches.filter(stretch => stretch.prospect != :nothing)
