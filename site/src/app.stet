@@ -13,7 +13,8 @@ import ./views/award { Award }
 import ./views/clerk { ClerksNote }
 import ./views/dials { Dials }
 import ./views/gauges { Gauges }
-import ./views/help { Help, Legend }
+import ./views/help { Help }
+import ./views/legend { Legend }
 import ./views/masthead { Masthead }
 import ./views/sorting_chart { SortingChart }
 import ./views/stage { Stage }

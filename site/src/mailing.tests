@@ -5,7 +5,7 @@ with test_tabs
 
 const stamp = css(".rubber-stamp strong")
 
-// The chart runs from -2 s to 6 s, so 0 s is 25% of the way across.
+// The timeline runs from -2 s to 6 s, so 0 s is 25% of the way across.
 test "the timeline jumps back two seconds from the entry" {
   tab = plan_square_hit()
   expect tab.attribute(css(".span.younger line"), "x1") == some("25%")

@@ -20,16 +20,16 @@ pub view Timeline() {
         "Mail it"
       }
     </button>
-    <Chart/>
+    <Diagram/>
   </div>
 }
 
-// How far across the chart a time is, in percent.
+// How far across the timeline a time is, in percent.
 fn across(time: F64) -> F64 {
   (100.0 * (time - F64(first_second)) / F64(last_second - first_second)).round_to(2)
 }
 
-view Chart() {
+view Diagram() {
   live meeting = game.trial.meeting
 
   <svg role="img" aria-label="Timeline">
