@@ -77,13 +77,6 @@ pub table has_less_mismatch(first: Outcome, second: Outcome) -> Bool {
   _                      | _                      => false
 }
 
-// Less mismatch can't lead in a circle, and can't open a loop that was closed.
-pub proof fn less_mismatch_is_progress(a: Outcome, b: Outcome, c: Outcome) {
-  claim not has_less_mismatch(a, a)
-  claim if has_less_mismatch(a, b) and has_less_mismatch(b, c) { has_less_mismatch(a, c) }
-  claim if has_less_mismatch(a, b) and b.is_closed() { a.is_closed() }
-}
-
 // Rule 3's order, best first: deliveries by their mismatch, misses by their width, and then jams.
 // A late parcel ranks as a miss of the same distance.
 spec fn rank(outcome: Outcome) -> (Int, Int) {
@@ -94,8 +87,13 @@ spec fn rank(outcome: Outcome) -> (Int, Int) {
   }
 }
 
+// Ranks are in a strict order, so less mismatch can't lead in a circle.
 pub proof fn outcomes_are_ranked(a: Outcome, b: Outcome) {
   claim has_less_mismatch(a, b) == (rank(a) < rank(b))
+}
+
+pub proof fn less_mismatch_keeps_a_loop_closed(a: Outcome, b: Outcome) {
+  claim if has_less_mismatch(a, b) and b.is_closed() { a.is_closed() }
 }
 
 // A parcel that went in still goes in, and the gain is no trick of rounding: every new gap is a
