@@ -1,5 +1,5 @@
 import test_tabs { css, open_tab, role, wait }
-import ./steps { open_round }
+import ./steps { enter, open_round }
 
 with test_tabs
 
@@ -49,6 +49,16 @@ test "each round's mouths are drawn where they really are, and as wide" {
     expect tab.attribute(css(".outlet"), "transform") == some(outlet)
     expect tab.attribute(css(".inlet .lip"), "d") == some("M-4 -90 V90")
   }
+}
+
+test "the steps in README.md win the first round" {
+  tab = open_tab("/")
+  expect tab.texts(css(".mismatch")) == ["225%"]
+  enter(tab, "Exit time", "-0.28")
+  expect tab.count(css(".within")) == 3 and tab.texts(css(".mismatch")) == ["6%"]
+  tab.click("Mail it")
+  wait(5s)
+  expect tab.is_visible("★ First class ★") and tab.is_visible("Postmarks 1/7")
 }
 
 test "a round can be won from the keyboard" {
