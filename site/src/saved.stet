@@ -8,12 +8,10 @@ import ./rules/postmark { Postmark }
 import ./rules/progress { Progress }
 import ./rules/rounds { Round }
 import ./rules/salvage
-import ./rules/save_format
-import ./saving/damage { damage_watch }
-import ./saving/spare { spare_copy }
+import ./rules/save_format { storage_key }
+import ./saving/damage
+import ./saving/spare { no_spare, spare_key }
 import ./saving/unsaved_warning
-
-const storage_key = "progress"
 
 // The slot refuses text that has any damage. It keeps the value that it had, if any, and copies
 // that text to "progress.unread" before it next saves.
@@ -25,9 +23,10 @@ live slot = storage.slot(
   on.outside_change: put_back_postmarks(),
 )
 
-live spare = spare_copy(on.come_back: recover(value))
-live damage = damage_watch(storage_key)
-live clearing = storage.watch(storage_key, on.outside_change: note_if_cleared())
+live spare_slot = storage.slot(spare_key, no_spare, area: :unsent, on.outside_change: recover())
+
+// The slot doesn't report damage, or anything at all while its saves are failing.
+live watcher = storage.watch(storage_key, on.outside_change: inspect_storage())
 
 var backlog = Backlog {}
 
@@ -41,10 +40,10 @@ var last_known = Progress()
 // The round that was open when the browser was killed, once that's known.
 pub var recovered_round: Round? = none
 
-live has_failed = @slot.has_failed or @spare.has_failed
+live has_failed = @slot.has_failed or @spare_slot.has_failed
 
 live salvaged =
-  @damage.text.map(text => merging.after_damage(@slot.value, salvage.read_pieces(text)))
+  damage.found_text.map(text => merging.after_damage(@slot.value, salvage.read_pieces(text)))
 
 pub live progress = @slot.found else @salvaged else @last_known
 pub live postmarks = @progress.postmarks()
@@ -75,7 +74,9 @@ fn keep_postmark(postmark: Postmark) {
   finish_save()
 }
 
-fn recover(last_saved: Progress) {
+fn recover() {
+  found = @spare_slot.found else return
+  last_saved = spare.saved_before_kill(found) else return
   if last_saved == @progress { return }
 
   begin_save()
@@ -101,7 +102,7 @@ fn put_back_postmarks() {
 // A change is made to what's stored, so that has to be whole first. After a failed save, `catch_up`
 // sees to it instead.
 fn begin_save() {
-  @damage.check()
+  damage.check()
   if @slot.has_failed { return }
   if @salvaged is some(salvaged) { @slot.set(salvaged) }
   if is_cleared() { @slot.set(@progress) }
@@ -111,8 +112,15 @@ fn finish_save() {
   if @slot.has_failed { catch_up() }
   if @slot.has_failed { return }
   @backlog = Backlog {}
-  @spare.keep(@progress)
-  if not @spare.has_failed { unsaved_warning.withdraw() }
+  keep_spare()
+  if not @spare_slot.has_failed { unsaved_warning.withdraw() }
+}
+
+// A spare that's up to date keeps its time, so that each tab that opens after a kill recovers it.
+fn keep_spare() {
+  if @spare_slot.has_failed or not spare.is_up_to_date(@progress) {
+    @spare_slot.set(spare.copy_of(@progress))
+  }
 }
 
 // Once a save has failed, the slot won't save over another tab's, even when there's room again. So
@@ -128,8 +136,9 @@ fn catch_up() {
   @slot.set(merging.after_failed_save(stored, @progress, @backlog))
 }
 
-fn is_cleared() -> Bool { Storage.get(:local, storage_key) is none }
-
-fn note_if_cleared() {
+fn inspect_storage() {
+  damage.check()
   if is_cleared() { @backlog.was_cleared = true }
 }
+
+fn is_cleared() -> Bool { Storage.get(:local, storage_key) is none }

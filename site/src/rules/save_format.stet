@@ -6,6 +6,8 @@ import ./plan { Plan }
 import ./progress { Progress }
 import ./rounds { Round }
 
+pub const storage_key = "progress"
+
 // Unlike the types that they stand for, these have no defaults. A default could only be a guess at
 // a damaged field, and would turn a blue postmark red. `D` is a SavedDraft, or its text for
 // `read_draft` to check.
