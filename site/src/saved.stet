@@ -99,8 +99,8 @@ fn put_back_postmarks() {
   for postmark in copy @guarded { keep_postmark(postmark) }
 }
 
-// A change is made to what's stored, so that has to be whole first. After a failed save, `catch_up`
-// sees to it instead.
+// A change is made to what's stored, so this first repairs any damage, or puts back what was
+// cleared. After a failed save, `catch_up` does that instead.
 fn begin_save() {
   damage.check()
   if @slot.has_failed { return }

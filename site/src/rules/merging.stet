@@ -29,6 +29,8 @@ pub fn after_kill(take stored: Progress, spare: Progress) -> Progress {
   }
 
   drafts = Round.all.filter_map(round => (round, try spare.kept_draft(round)))
+
+  // The postmarks keep their saved order, so that the text comes back as it was.
   postmarks = spare.best.keys().filter_map(round => spare.postmark(round))
   stored.take_in(spare.round, drafts, postmarks)
   stored
